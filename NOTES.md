@@ -1,0 +1,17 @@
+# Notes
+
+## Open questions
+- **Should a proposed set be refused for any member that the cause affects?** SPEC.md asks that of
+  suggestions, and doesn't say how proposals are judged. They're held to the same rule, the back-door
+  criterion, though a few such sets would do no harm.
+- **Does "any query" cover one that names a variable in two roles?** The rule is only defined for
+  sets that don't overlap, so such a query is refused, with the variable's name.
+
+## Rules that must always hold
+1. If I'm told that variables are independent, no path between them is open.
+2. If I'm told that they may be dependent, I'm shown a path that's open under the set that I gave.
+3. An adjustment that's suggested or accepted blocks every path that enters the cause from behind.
+4. It includes nothing that the cause affects, and nothing that I haven't measured.
+5. No member can be dropped from a suggested adjustment.
+6. I'm only told that no adjustment exists if none does.
+7. A loop of arrows, or a name that the diagram doesn't have, is refused and never guessed at.
