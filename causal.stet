@@ -5,17 +5,23 @@ pub module
 
 import graph
 import ./core/dag { Dag }
+import ./core/notation
 
 // Why a diagram or a question was refused.
 pub type Problem =
   | cycle(List<Text>)  // Each of these variables causes the next, and the last causes the first.
   | unknown_variable(Text)
+  | syntax(SyntaxError)
+
+// Lines and columns count from 1.
+pub data SyntaxError { line: Int, column: Int, message: Text }
 
 Problem is Shown {
   fn text(self) -> Text {
     match self {
       :cycle(names) => "the arrows form a loop: {(names + names.first_items(1)).join(" -> ")}"
       :unknown_variable(name) => "the diagram has no variable named \"{name}\""
+      :syntax(error) => "line {error.line}, column {error.column}: {error.message}"
     }
   }
 }
@@ -25,7 +31,7 @@ pub type Diagram { dag: Dag, names: List<Text>, nodes: Map<Text, Size>, is_measu
 
 // Builds a diagram from (cause, effect) pairs. Its variables are those that the arrows name, and
 // any others in `variables`. They all count as measured, apart from those in `unmeasured`.
-pub fn Diagram.new(arrows: [(Str, Str)], unmeasured: [Str] = [], variables: [Str] = []) -> Diagram
+pub fn Diagram.new(arrows: [(Text, Text)], unmeasured: [Str] = [], variables: [Str] = []) -> Diagram
     fails Problem {
   names = causes_first(arrows, variables)
   var nodes = Map<Text, Size>()
@@ -46,8 +52,19 @@ pub fn Diagram.new(arrows: [(Str, Str)], unmeasured: [Str] = [], variables: [Str
   Diagram { dag, names, nodes, is_measured }
 }
 
+// Reads a diagram from text. Each line is a chain of arrows such as `a <- b -> "c d"`, a variable
+// by itself, or a list such as `unmeasured: a, b`. A `;` also ends a line, and `#` starts a
+// comment.
+pub fn Diagram.parse(text: Str) -> Diagram fails Problem {
+  drawing = notation.parse(text) catch error {
+    fail :syntax(SyntaxError { line: error.line, column: error.column, message: error.message })
+  }
+
+  Diagram.new(drawing.arrows, drawing.unmeasured, drawing.variables)
+}
+
 // Returns each name once, with every cause before its effects.
-fn causes_first(arrows: [(Str, Str)], variables: [Str]) -> List<Text> fails Problem {
+fn causes_first(arrows: [(Text, Text)], variables: [Str]) -> List<Text> fails Problem {
   var names = Set<Text>()
   for name in variables { names.add(name) }
   for (cause, effect) in arrows {
@@ -55,7 +72,7 @@ fn causes_first(arrows: [(Str, Str)], variables: [Str]) -> List<Text> fails Prob
     names.add(effect)
   }
 
-  dependencies = arrows.map(((cause, effect)) => (Text(effect), Text(cause)))
+  dependencies = arrows.map(((cause, effect)) => (effect, cause))
   match graph.dependency_order(names.keys(), dependencies) {
     :sorted(order) => order
     :cycle(effects_first) => fail :cycle(effects_first.reversed())

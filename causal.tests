@@ -25,7 +25,7 @@ type Letter = a | b | c | d | e
 
 test "a diagram keeps exactly its arrows, unless they have a loop" (pairs: List<(Letter, Letter)>) {
   arrows = pairs.map(((cause, effect)) => (Text(cause.name), Text(effect.name)))
-  diagram = Diagram.new(pairs.map(((cause, effect)) => (cause.name, effect.name))) catch problem {
+  diagram = Diagram.new(arrows) catch problem {
     :cycle(names) = problem else panic("only a loop can be wrong here")
     expect not names.is_empty()
     for at, name in names { expect arrows.has((name, names[(at + 1) % names.size])) }
@@ -33,4 +33,20 @@ test "a diagram keeps exactly its arrows, unless they have a loop" (pairs: List<
   }
 
   expect diagram.arrows() == Set.of(arrows).keys().sorted()
+}
+
+test "a diagram can be read from text" {
+  diagram = Diagram.parse("unmeasured: u\nx <- u -> y\nlone")
+  expect diagram.variables() == ["lone", "u", "x", "y"]
+  expect diagram.unmeasured() == ["u"]
+  expect diagram.arrows() == [("u", "x"), ("u", "y")]
+}
+
+test "a text is refused for the same reasons, and for its syntax" {
+  expect Diagram.parse("a -> b -> a") fails :cycle(_)
+  expect Diagram.parse("genes -> b; unmeasured: gense") fails :unknown_variable("gense")
+
+  error = SyntaxError { line: 2, column: 5, message: "expected a variable's name" }
+  expect Diagram.parse("a\nb ->") fails :syntax(found) and found == error
+  expect "{Problem.syntax(error)}" == "line 2, column 5: expected a variable's name"
 }

@@ -1,0 +1,99 @@
+// Reads the text of a diagram:
+//
+//     # A comment runs to the end of its line.
+//     Exercise <- Age -> "Heart disease"
+//     Exercise -> Weight; Eye_color
+//     unmeasured: Age, Weight
+
+import scan { ParseError, Scanner }
+import unicode
+
+// What a text says, before anything has checked that it makes sense.
+pub data Drawing {
+  arrows: List<(Text, Text)> = [],
+  variables: List<Text> = [],
+  unmeasured: List<Text> = [],
+}
+
+const blank = ascii_set(" \t")
+const line_end = ascii_set("\r\n")
+const quote_or_line_end = ascii_set("\"\r\n")
+const byte_order_mark = "\u{feff}"
+
+pub fn parse(text: Str) -> Drawing fails ParseError {
+  var drawing = Drawing {}, scanner = scan.new(text.trim_prefix(byte_order_mark))
+  while not scanner.is_at_end() {
+    if eat(edit scanner, "#") {
+      _ = scanner.eat_until_one_of(line_end)
+    } else if is_at_statement_end(scanner) {
+      _ = scanner.next()
+    } else {
+      read_statement(edit scanner, edit drawing)
+    }
+  }
+
+  drawing
+}
+
+fn read_statement(edit scanner: Scanner, edit drawing: Drawing) fails ParseError {
+  var name = read_name(edit scanner)
+  if name == "unmeasured" and eat(edit scanner, ":") {
+    return read_unmeasured(edit scanner, edit drawing)
+  }
+
+  drawing.variables.push(name)
+  scanner.skip_while(blank)
+  while not is_at_statement_end(scanner) {
+    // Other tools write a hidden common cause this way.
+    if scanner.rest.starts_with("<->") {
+      fail scanner.error("in place of a <-> b, write a <- u -> b, and list u as unmeasured")
+    }
+
+    is_forward = scanner.eat("->")
+    if not is_forward and not scanner.eat("<-") {
+      fail scanner.error("expected -> or <-, or quotes around a name that has spaces or symbols")
+    }
+
+    next = read_name(edit scanner)
+    drawing.arrows.push(if is_forward { (name, next) } else { (next, name) })
+    name = next
+    scanner.skip_while(blank)
+  }
+}
+
+fn read_unmeasured(edit scanner: Scanner, edit drawing: Drawing) fails ParseError {
+  drawing.unmeasured.push(read_name(edit scanner))
+  while eat(edit scanner, ",") { drawing.unmeasured.push(read_name(edit scanner)) }
+  if not is_at_statement_end(scanner) { fail scanner.error("expected a comma") }
+}
+
+fn read_name(edit scanner: Scanner) -> Text fails ParseError {
+  is_quoted = eat(edit scanner, "\"")
+  name = if is_quoted {
+    scanner.eat_until_one_of(quote_or_line_end)
+  } else {
+    scanner.eat_chars_while(is_name_char)
+  }
+
+  if name.is_empty() { fail scanner.error("expected a variable's name") }
+  if is_quoted and not scanner.eat("\"") { fail scanner.error("expected a closing quote") }
+  name
+}
+
+// Symbols need quotes, so that a mistyped arrow can't pass as part of a name.
+fn is_name_char(c: Char) -> Bool {
+  if c is '_' | '.' { return true }
+  unicode.is_printable(c)
+    and not (c.is_space() or unicode.is_punctuation_or_symbol(c) or unicode.is_default_ignorable(c))
+}
+
+// Skips any blanks, and then `token` if it comes next. It never goes on to another line.
+fn eat(edit scanner: Scanner, token: Str) -> Bool {
+  scanner.skip_while(blank)
+  scanner.eat(token)
+}
+
+fn is_at_statement_end(scanner: Scanner) -> Bool {
+  next = scanner.peek_byte() else return true
+  next is '\r' | '\n' | ';' | '#'
+}
