@@ -6,11 +6,13 @@ pub module
 import graph
 import ./core/dag { Dag }
 import ./core/notation
+import ./core/search
 
 // Why a diagram or a question was refused.
 pub type Problem =
   | cycle(List<Text>)  // Each of these variables causes the next, and the last causes the first.
   | unknown_variable(Text)
+  | two_roles(Text)  // A question has this variable on both sides, or on one side and held fixed.
   | syntax(SyntaxError)
 
 // Lines and columns count from 1.
@@ -21,6 +23,7 @@ Problem is Shown {
     match self {
       :cycle(names) => "the arrows form a loop: {(names + names.first_items(1)).join(" -> ")}"
       :unknown_variable(name) => "the diagram has no variable named \"{name}\""
+      :two_roles(name) => "\"{name}\" can't have two roles in one question"
       :syntax(error) => "line {error.line}, column {error.column}: {error.message}"
     }
   }
@@ -95,6 +98,80 @@ pub fn Diagram.arrows(self) -> List<(Text, Text)> {
   }
 
   arrows.sorted()
+}
+
+// Whether an arrow points toward the end of its path, or back toward the start.
+pub table Direction | arrow: Str {
+  forward           | "->"
+  backward          | "<-"
+}
+
+// A route along arrows, in either direction, that repeats no variable. `directions[i]` is that of
+// the arrow between `variables[i]` and `variables[i + 1]`. It prints as `a <- b -> c`.
+pub data OpenPath { variables: List<Text>, directions: List<Direction> }
+  where variables.size == directions.size + 1
+
+OpenPath is Shown {
+  fn text(self) -> Text {
+    var text = copy @variables[0]
+    for at, direction in @directions { text.add(" {direction.arrow} {@variables[at + 1]}") }
+    text
+  }
+}
+
+pub type Verdict =
+  | independent
+  | possibly_dependent(OpenPath)  // This path is open, and no open path is shorter.
+
+// Decides whether everything in `left` is independent of everything in `right`, given the others.
+pub fn Diagram.independence(self, left: [Str], right: [Str], given: [Str] = []) -> Verdict
+    fails Problem {
+  @check_roles([left, right, given])
+  match search.open_path(@dag, @set_of(left), @set_of(right), @set_of(given)) {
+    some(path) => :possibly_dependent(@named_path(path))
+    none => :independent
+  }
+}
+
+// Returns all the other variables that are independent of those in `names`, given some more.
+// They're sorted.
+pub fn Diagram.independent_of(self, names: [Str], given: [Str] = []) -> List<Text> fails Problem {
+  @check_roles([names, given])
+  is_independent = search.separated(@dag, @set_of(names), @set_of(given))
+  @names_where(node => is_independent[node])
+}
+
+// Fails if two of a question's lists share a name. One list may repeat a name.
+fn Diagram.check_roles(self, roles: [[Str]]) fails Problem {
+  var taken = Set<Size>()
+  for names in roles {
+    for name in names {
+      if taken.has(@node_of(name)) { fail :two_roles(name) }
+    }
+
+    for name in names { taken.add(@node_of(name)) }
+  }
+}
+
+fn Diagram.node_of(self, name: Str) -> Size fails Problem {
+  @nodes.get(name) else fail :unknown_variable(name)
+}
+
+fn Diagram.set_of(self, names: [Str]) -> List<Bool> fails Problem {
+  var set = List.filled(@dag.size(), false)
+  for name in names { set[@node_of(name)] = true }
+  set
+}
+
+fn Diagram.named_path(self, path: [Size]) -> OpenPath {
+  OpenPath {
+    variables: path.map(node => @names[node]),
+    directions: List.filled_by(path.size - 1, at => if path[at] < path[at + 1] {
+      Direction.forward
+    } else {
+      Direction.backward
+    }),
+  }
 }
 
 fn Diagram.names_where(self, is_wanted: fn(Size) -> Bool) -> List<Text> {

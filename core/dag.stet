@@ -22,3 +22,22 @@ pub fn Dag.neighbors(self, node: Size) -> [Size] {
 
   @links[node]
 }
+
+// Returns the set of just this node. A set of nodes is a flag for each.
+pub fn Dag.only(self, node: Size) -> List<Bool> {
+  require node < @size()
+
+  List.filled_by(@size(), other => other == node)
+}
+
+// Returns the nodes of a set, and all that lead to one of them.
+pub fn Dag.ancestors(self, set: [Bool]) -> List<Bool> {
+  require set.size == @size()
+
+  var found = copy set
+  for node in reverse 0..@size() {
+    if @neighbors(node).any(other => other > node and found[other]) { found[node] = true }
+  }
+
+  found
+}

@@ -1,0 +1,53 @@
+import causal { Diagram, Problem }
+
+// Returns the open path that's shown, or "independent".
+fn verdict(diagram: Str, left: [Str], right: [Str], given: [Str] = []) -> Text {
+  match Diagram.parse(diagram).independence(left, right, given) {
+    :independent => "independent"
+    :possibly_dependent(path) => "{path}"
+  }
+}
+
+test "a chain or a common cause carries association until it's held fixed" {
+  diagram = each("x -> m -> y", "x <- m <- y", "x <- m -> y")
+  expect verdict(diagram, ["x"], ["y"]) == diagram
+  expect verdict(diagram, ["x"], ["y"], ["m"]) == "independent"
+}
+
+test "two arrowheads block a path until that variable or a descendant is held fixed" {
+  diagram = "x -> m <- y; m -> child -> grandchild; parent -> m"
+  expect verdict(diagram, ["x"], ["y"]) == "independent"
+  expect verdict(diagram, ["x"], ["y"], ["parent"]) == "independent"
+  expect verdict(diagram, ["x"], ["y"], [each("m", "child", "grandchild")]) == "x -> m <- y"
+}
+
+test "a variable that's first reached along an arrow can still be passed from below" {
+  expect verdict("x -> m <- y; w <- a <- m", ["x", "w"], ["y"]) == "w <- a <- m <- y"
+}
+
+test "sets are independent only if every pair is" {
+  diagram = "a -> b; c -> d -> e; c -> f"
+  expect verdict(diagram, ["a", "b"], ["c", "d"]) == "independent"
+  expect verdict(diagram, ["a", "e", "f", "f"], ["c"]) == "f <- c"
+  expect verdict(diagram, [], ["c"]) == "independent"
+  expect verdict(diagram, ["c"], []) == "independent"
+}
+
+test "all that's independent of a variable can be listed" {
+  diagram = Diagram.parse("rain -> wet <- sprinkler; wet -> slippery; lone")
+  expect diagram.independent_of(["rain"]) == ["lone", "sprinkler"]
+  expect diagram.independent_of(["rain"], given: ["wet"]) == ["lone", "slippery"]
+  expect diagram.independent_of(["slippery"], given: ["rain"]) == ["lone"]
+}
+
+test "an unknown name or a variable in two roles is refused" {
+  diagram = Diagram.parse("a -> b -> c")
+  expect diagram.independence(["A"], ["c"]) fails :unknown_variable("A")
+  expect diagram.independence([], ["c"], ["q"]) fails :unknown_variable("q")
+  expect diagram.independence(["a", "b"], ["b"]) fails :two_roles("b")
+  expect diagram.independence(["a"], ["c"], ["a"]) fails :two_roles("a")
+  expect diagram.independence(["a"], ["c"], ["c"]) fails :two_roles("c")
+  expect diagram.independent_of(["a"], ["a"]) fails :two_roles("a")
+  expect "{Problem.two_roles("a")}" == `"a" can't have two roles in one question`
+  expect "{Problem.unknown_variable("q")}" == `the diagram has no variable named "q"`
+}
