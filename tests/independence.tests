@@ -1,4 +1,6 @@
 import causal { Diagram, Problem }
+import random
+import ./model { Model, random_model, small_models, subsets }
 
 // Returns the open path that's shown, or "independent".
 fn verdict(diagram: Str, left: [Str], right: [Str], given: [Str] = []) -> Text {
@@ -50,4 +52,43 @@ test "an unknown name or a variable in two roles is refused" {
   expect diagram.independent_of(["a"], ["a"]) fails :two_roles("a")
   expect "{Problem.two_roles("a")}" == `"a" can't have two roles in one question`
   expect "{Problem.unknown_variable("q")}" == `the diagram has no variable named "q"`
+}
+
+fn compare(model: Model, diagram: Diagram, left: [Text], right: [Text], given: [Text]) {
+  open = left.flat_map(start => right.flat_map(end => model.open_paths(start, end, given)))
+  match diagram.independence(left, right, given) {
+    :independent => expect open.is_empty()
+    :possibly_dependent(path) => {
+      expect open.has(path.variables) and model.agrees_with(path)
+      expect open.all(other => other.size >= path.variables.size)
+    }
+  }
+}
+
+test "every verdict about five variables agrees with the model" {
+  set_time_limit(120s)
+  for model in small_models() {
+    diagram = model.diagram()
+    model.each_pair((start, end, others) => {
+      for given in subsets(others) { compare(model, diagram, [start], [end], given) }
+    })
+  }
+}
+
+test "verdicts about sets in larger diagrams agree with the model" (seed: u32) {
+  var rng = random.new(seed)
+  model = random_model(edit rng)
+  diagram = model.diagram()
+  for _ in 0..10 {
+    left = model.names.filter(_ => rng.below(5) == 0)
+    right = model.names.filter(name => not left.has(name) and rng.below(4) == 0)
+    given = model.names.filter(name => not (left + right).has(name) and rng.below(3) == 0)
+    compare(model, diagram, left, right, given)
+
+    independent = model.names.filter(name => {
+      not given.has(name) and left.all(start => model.open_paths(start, name, given).is_empty())
+    })
+
+    expect diagram.independent_of(left, given) == independent.sorted()
+  }
 }
