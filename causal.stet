@@ -4,6 +4,7 @@
 pub module
 
 import graph
+import ./core/adjustment { Study }
 import ./core/dag { Dag }
 import ./core/notation
 import ./core/search
@@ -139,6 +140,30 @@ pub fn Diagram.independent_of(self, names: [Str], given: [Str] = []) -> List<Tex
   @check_roles([names, given])
   is_independent = search.separated(@dag, @set_of(names), @set_of(given))
   @names_where(node => is_independent[node])
+}
+
+// What's wrong with an adjustment set, if anything. It's the first of these cases that applies.
+pub type Assessment =
+  | affected(Text)         // The cause affects this member.
+  | leaves_open(OpenPath)  // This path enters the cause from behind, and the set doesn't block it.
+  | unmeasured(Text)       // The set would be valid, but this member isn't measured.
+  | valid
+
+// Checks whether adjusting for `members` lets you estimate the total effect of `cause` on `effect`,
+// by the back-door criterion.
+pub fn Diagram.check_adjustment(self, cause: Str, effect: Str, members: [Str]) -> Assessment
+    fails Problem {
+  @check_roles([[cause], [effect], members])
+  match adjustment.find_flaw(@dag, @study(cause, effect), @set_of(members)) {
+    some(:affected(node)) => :affected(@names[node])
+    some(:leaves_open(path)) => :leaves_open(@named_path(path))
+    some(:unmeasured(node)) => :unmeasured(@names[node])
+    none => :valid
+  }
+}
+
+fn Diagram.study(self, cause: Str, effect: Str) -> Study fails Problem {
+  Study { cause: @node_of(cause), effect: @node_of(effect), is_measured: @is_measured }
 }
 
 // Fails if two of a question's lists share a name. One list may repeat a name.

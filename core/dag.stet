@@ -41,3 +41,15 @@ pub fn Dag.ancestors(self, set: [Bool]) -> List<Bool> {
 
   found
 }
+
+// Returns a node, and all that it leads to.
+pub fn Dag.descendants(self, source: Size) -> List<Bool> {
+  require source < @size()
+
+  var found = @only(source)
+  for node in source + 1..@size() {
+    if @neighbors(node).any(other => other < node and found[other]) { found[node] = true }
+  }
+
+  found
+}

@@ -18,6 +18,14 @@ pub fn Gates.given(dag: Dag, fixed: [Bool]) -> Gates {
   Gates { is_shut: fixed, is_opened: dag.ancestors(fixed) }
 }
 
+// The same, for just the paths that leave `cause` against an arrow. A path never comes back to its
+// start, so those are the ones that cross no arrow that starts there.
+pub fn Gates.behind(dag: Dag, cause: Size, fixed: [Bool]) -> Gates {
+  var gates = Gates.given(dag, fixed)
+  gates.is_shut[cause] = true
+  gates
+}
+
 // The end of a path, which is all that decides where it can go next.
 pub data Tip { node: Size, is_falling: Bool = false }
 

@@ -42,6 +42,15 @@ pub fn Model.open_paths(self, start: Str, end: Str, given: [Text]) -> List<List<
   @paths([Text(start)], end).filter(path => @is_open(path, given))
 }
 
+pub fn Model.open_back_doors(self, cause: Str, effect: Str, given: [Text]) -> List<List<Text>> {
+  @open_paths(cause, effect, given).filter(path => @has_arrow(path[1], cause))
+}
+
+pub fn Model.is_adjustment(self, cause: Str, effect: Str, members: [Text]) -> Bool {
+  members.all(name => not @unmeasured.has(name) and not @affects(cause, name))
+    and @open_back_doors(cause, effect, members).is_empty()
+}
+
 // Whether each of a path's arrows is shown the way that it was drawn.
 pub fn Model.agrees_with(self, path: OpenPath) -> Bool {
   for at, direction in path.directions {
