@@ -162,6 +162,27 @@ pub fn Diagram.check_adjustment(self, cause: Str, effect: Str, members: [Str]) -
   }
 }
 
+pub type Adjustment =
+  | minimal(List<Text>)  // The names are sorted. If there are none, there's no need to adjust.
+  | impossible(Obstacle)
+
+// `given` has every measured ancestor of the cause or the effect that could be adjusted for, and
+// `path` enters the cause from behind and is open even so. Any set that blocks it leaves another
+// open.
+pub data Obstacle { given: List<Text>, path: OpenPath }
+
+// Finds measured variables that block every path into `cause` from behind, and that it doesn't
+// affect. None of them can be dropped, though a different set may be smaller.
+pub fn Diagram.find_adjustment(self, cause: Str, effect: Str) -> Adjustment fails Problem {
+  @check_roles([[cause], [effect]])
+  match adjustment.find_minimal(@dag, @study(cause, effect)) {
+    :minimal(set) => :minimal(@names_where(node => set[node]))
+    :impossible(set, path) => {
+      :impossible(Obstacle { given: @names_where(node => set[node]), path: @named_path(path) })
+    }
+  }
+}
+
 fn Diagram.study(self, cause: Str, effect: Str) -> Study fails Problem {
   Study { cause: @node_of(cause), effect: @node_of(effect), is_measured: @is_measured }
 }

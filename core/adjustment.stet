@@ -1,5 +1,6 @@
 // Sets of nodes to adjust for, by the back-door criterion.
 
+import ./cuts { Scope }
 import ./dag { Dag }
 import ./search { Gates, Search, Tip }
 
@@ -22,6 +23,28 @@ pub fn find_flaw(dag: Dag, study: Study, set: [Bool]) -> Flaw? {
   }
 
   none
+}
+
+pub type Finding =
+  | minimal(List<Bool>)
+  // The set that was tried, and a back door that it leaves open.
+  | impossible(List<Bool>, List<Size>)
+
+// Returns a valid set from which nothing can be dropped, if any set is valid.
+pub fn find_minimal(dag: Dag, study: Study) -> Finding {
+  scope = Scope(dag, study.cause, study.effect)
+  is_affected = dag.descendants(study.cause)
+
+  // If any set is valid then this one is, so there's no need to try others.
+  candidates = List.filled_by(dag.size(), node => {
+    scope.is_relevant[node]
+      and study.is_measured[node]
+      and not is_affected[node]
+      and node != study.effect
+  })
+
+  if open_back_door(dag, study, candidates) is some(path) { return :impossible(candidates, path) }
+  :minimal(cuts.shrink(dag, scope, candidates))
 }
 
 // Returns a shortest open path from the cause to the effect that starts against an arrow.
