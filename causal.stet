@@ -6,8 +6,9 @@ pub module
 import graph
 import ./core/adjustment { Study }
 import ./core/dag { Dag }
+import ./core/listing { Listing }
 import ./core/notation
-import ./core/search
+import ./core/search { Gates }
 
 // Why a diagram or a question was refused.
 pub type Problem =
@@ -140,6 +141,41 @@ pub fn Diagram.independent_of(self, names: [Str], given: [Str] = []) -> List<Tex
   @check_roles([names, given])
   is_independent = search.separated(@dag, @set_of(names), @set_of(given))
   @names_where(node => is_independent[node])
+}
+
+// Open paths, shortest first. There can be exponentially many, so each is only found when it's
+// asked for. Use `first_items` or a `for` that stops, unless the diagram is small.
+pub type OpenPaths { diagram: read Diagram, listing: Listing }
+
+pub OpenPaths is Iterator {
+  fn next(edit self) -> OpenPath? { @diagram.named_path(try @listing.next(@diagram.dag)) }
+}
+
+// Returns the shortest `count` paths, or all of them if there are fewer.
+pub fn OpenPaths.first_items(take self, count: Size) -> List<OpenPath> {
+  var paths = List<OpenPath>()
+  while paths.size < count and @next() is some(path) { paths.push(path) }
+  paths
+}
+
+// Returns each path from `start` to `end` that's open, given some other variables.
+pub fn Diagram.open_paths(self, start: Str, end: Str, given: [Str] = []) -> OpenPaths
+    fails Problem {
+  from self
+
+  @check_roles([[start], [end], given])
+  gates = Gates.given(@dag, @set_of(given))
+  OpenPaths { diagram: self, listing: Listing(@dag, gates, @node_of(start), @node_of(end)) }
+}
+
+// Returns just the open paths that enter `cause` from behind, which bias an estimate of its effect.
+pub fn Diagram.open_back_doors(self, cause: Str, effect: Str, given: [Str] = []) -> OpenPaths
+    fails Problem {
+  from self
+
+  @check_roles([[cause], [effect], given])
+  gates = Gates.behind(@dag, @node_of(cause), @set_of(given))
+  OpenPaths { diagram: self, listing: Listing(@dag, gates, @node_of(cause), @node_of(effect)) }
 }
 
 // What's wrong with an adjustment set, if anything. It's the first of these cases that applies.

@@ -12,10 +12,16 @@ pub data Gates {
   is_shut: List<Bool>,
   // Two arrowheads may meet at these nodes.
   is_opened: List<Bool>,
+  // No path may enter these nodes.
+  is_barred: List<Bool>,
 }
 
 pub fn Gates.given(dag: Dag, fixed: [Bool]) -> Gates {
-  Gates { is_shut: fixed, is_opened: dag.ancestors(fixed) }
+  Gates {
+    is_shut: fixed,
+    is_opened: dag.ancestors(fixed),
+    is_barred: List.filled(dag.size(), false),
+  }
 }
 
 // The same, for just the paths that leave `cause` against an arrow. A path never comes back to its
@@ -31,6 +37,7 @@ pub data Tip { node: Size, is_falling: Bool = false }
 
 // Returns the tip of a path that goes on to a neighbor, or none if that would block it.
 pub fn Gates.step(self, tip: Tip, neighbor: Size) -> Tip? {
+  if @is_barred[neighbor] { return none }
   if neighbor > tip.node {
     if @is_shut[tip.node] { return none }
     Tip { node: neighbor, is_falling: not @is_opened[neighbor] }
