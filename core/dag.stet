@@ -1,16 +1,57 @@
 // A directed graph that has no cycles. Its nodes are numbered so that every arrow points from a
 // lower number to a higher one, which makes a cycle impossible to write.
 
+part proofs/dag
+
 pub type Dag { links: List<List<Size>> }
+  // Each arrow is listed at both of its ends.
+  claim every node, others in @links {
+    every other in others {
+      other < @links.size and other != node and @links[other].has(node)
+    }
+  }
+
+pub spec fn Dag.has_arrow(self, parent: Int, child: Int) -> Bool {
+  0 <= parent < child < @links.size and any other in @links[parent] { other == child }
+}
+
+pub spec fn Dag.joins(self, a: Int, b: Int) -> Bool { @has_arrow(a, b) or @has_arrow(b, a) }
+
+// Whether `node` is `source`, or one of its descendants.
+pub spec fn Dag.leads(self, source: Int, node: Int) -> Bool {
+  decreases max(@links.size - source, 0)
+  claim if result { source <= node }
+
+  source == node
+    or any child in 0..@links.size { @has_arrow(source, child) and @leads(child, node) }
+}
+
+// Whether `node` or one of its descendants is in the set.
+pub spec fn Dag.leads_into(self, node: Int, set: [Bool]) -> Bool {
+  any member in 0..set.size { set[member] and @leads(node, member) }
+}
 
 // Returns a graph that has no arrows.
-pub fn Dag.new(size: Size) -> Dag { Dag { links: List.filled(size, List<Size>()) } }
+pub fn Dag.new(size: Size) -> Dag {
+  claim result.size() == size
+  claim every parent: Size {
+    every child: Size { not result.has_arrow(parent, child) }
+  }
+
+  Dag { links: List.filled(size, List<Size>()) }
+}
 
 pub fn Dag.size(self) -> Size { @links.size }
 
 // The caller adds each arrow once.
 pub fn Dag.add_arrow(edit self, parent: Size, child: Size) {
   require parent < child < @size()
+  claim @size() == (old self).size()
+  claim every a: Size {
+    every b: Size {
+      @has_arrow(a, b) == ((old self).has_arrow(a, b) or (a == parent and b == child))
+    }
+  }
 
   @links[parent].push(child)
   @links[child].push(parent)
@@ -19,6 +60,10 @@ pub fn Dag.add_arrow(edit self, parent: Size, child: Size) {
 // Returns a node's parents, which have lower numbers, and its children, which have higher ones.
 pub fn Dag.neighbors(self, node: Size) -> [Size] {
   require node < @size()
+  claim every other in result { @joins(node, other) }
+  claim every other in 0..@size() {
+    if @joins(node, other) { result.has(other) }
+  }
 
   @links[node]
 }
@@ -33,9 +78,16 @@ pub fn Dag.only(self, node: Size) -> List<Bool> {
 // Returns the nodes of a set, and all that lead to one of them.
 pub fn Dag.ancestors(self, set: [Bool]) -> List<Bool> {
   require set.size == @size()
+  claim result.size == @size()
+  claim every node in 0..@size() { result[node] == @leads_into(node, set) }
 
   var found = copy set
   for node in reverse 0..@size() {
+    invariant found.size == @size()
+    invariant every other in 0..node { found[other] == set[other] }
+    invariant every other in node..@size() { found[other] == @leads_into(other, set) }
+
+    proof leads_into_by_child(self, node, set)
     if @neighbors(node).any(other => other > node and found[other]) { found[node] = true }
   }
 
@@ -45,9 +97,16 @@ pub fn Dag.ancestors(self, set: [Bool]) -> List<Bool> {
 // Returns a node, and all that it leads to.
 pub fn Dag.descendants(self, source: Size) -> List<Bool> {
   require source < @size()
+  claim result.size == @size()
+  claim every node in 0..@size() { result[node] == @leads(source, node) }
 
   var found = @only(source)
   for node in source + 1..@size() {
+    invariant found.size == @size()
+    invariant every other in 0..node { found[other] == @leads(source, other) }
+    invariant every other in node..@size() { not found[other] }
+
+    proof leads_by_parent(self, source, node)
     if @neighbors(node).any(other => other < node and found[other]) { found[node] = true }
   }
 
