@@ -6,9 +6,10 @@ pub module
 import graph
 import ./core/adjustment { Study }
 import ./core/dag { Dag }
+import ./core/gates { Gates }
 import ./core/listing { Listing }
 import ./core/notation
-import ./core/search { Gates }
+import ./core/search
 
 // Why a diagram or a question was refused.
 pub type Problem =
@@ -148,7 +149,7 @@ pub fn Diagram.independent_of(self, names: [Str], given: [Str] = []) -> List<Tex
 pub type OpenPaths { diagram: read Diagram, listing: Listing }
 
 pub OpenPaths is Iterator {
-  fn next(edit self) -> OpenPath? { @diagram.named_path(try @listing.next(@diagram.dag)) }
+  fn next(edit self) -> OpenPath? { @diagram.named_path(try @listing.next()) }
 }
 
 // Returns the shortest `count` paths, or all of them if there are fewer.

@@ -2,7 +2,8 @@
 
 import ./cuts { Scope }
 import ./dag { Dag }
-import ./search { Gates, Search, Tip }
+import ./gates { Gates, Tip }
+import ./search
 
 // An effect to estimate, and what's available to adjust for.
 pub data Study { cause: Size, effect: Size, is_measured: List<Bool> }
@@ -50,5 +51,5 @@ pub fn find_minimal(dag: Dag, study: Study) -> Finding {
 // Returns a shortest open path from the cause to the effect that starts against an arrow.
 fn open_back_door(dag: Dag, study: Study, fixed: [Bool]) -> List<Size>? {
   gates = Gates.behind(dag, study.cause, fixed)
-  Search.run(dag, gates, [Tip { node: study.cause }]).path_to(dag.only(study.effect))
+  search.shortest_path(dag, gates, [Tip { node: study.cause }], dag.only(study.effect))
 }

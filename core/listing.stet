@@ -5,7 +5,8 @@
 // costs about a search for each of its nodes, however many paths or dead ends there are.
 
 import ./dag { Dag }
-import ./search { Gates, Search, Tip }
+import ./gates { Gates, Tip }
+import ./search
 
 // The open paths that begin with `trunk[..fork]`, and go on to one of `tips`.
 type Branch { trunk: Frozen<List<Size>>, fork: Size, tips: List<Tip> }
@@ -13,34 +14,32 @@ type Branch { trunk: Frozen<List<Size>>, fork: Size, tips: List<Tip> }
 type Queued { branch: Branch, shortest_size: Size }
 
 pub type Listing {
+  dag: read Dag,
   gates: Gates,
   goal: List<Bool>,
   queue: Heap<Queued> = Heap(),
   // The last path and its branch, which isn't divided until another path is asked for.
   latest: (List<Size>, Branch)? = none,
 }
+  claim @gates.suits(@dag)
 
 pub fn Listing.new(dag: Dag, take gates: Gates, start: Size, end: Size) -> Listing {
-  var listing = Listing { gates, goal: dag.only(end) }
-  listing.enqueue(dag, Branch {
-    trunk: Frozen.of(List<Size>()),
-    fork: 0,
-    tips: [Tip { node: start }],
-  })
+  proved require gates.suits(dag)
 
+  var listing = Listing { dag, gates, goal: dag.only(end) }
+  listing.enqueue(Branch { trunk: Frozen.of(List<Size>()), fork: 0, tips: [Tip { node: start }] })
   listing
 }
 
-// Every call has to pass the graph that `new` was given.
-pub fn Listing.next(edit self, dag: Dag) -> List<Size>? {
-  if @latest.take() is some((path, branch)) { @divide(dag, branch, Frozen.of(path)) }
+pub fn Listing.next(edit self) -> List<Size>? {
+  if @latest.take() is some((path, branch)) { @divide(branch, Frozen.of(path)) }
   branch = (try @queue.pop(is_shorter)).branch
-  path = @shortest(dag, branch) else panic("only a branch that has a path is queued")
+  path = @shortest(branch) else panic("only a branch that has a path is queued")
   @latest = (path, branch)
   path
 }
 
-fn Listing.divide(edit self, dag: Dag, branch: Branch, listed: Frozen<List<Size>>) {
+fn Listing.divide(edit self, branch: Branch, listed: Frozen<List<Size>>) {
   var gates = copy @gates, tip = Tip { node: listed[0] }
   for fork in 1..listed.size {
     gates.is_barred[tip.node] = true
@@ -48,11 +47,11 @@ fn Listing.divide(edit self, dag: Dag, branch: Branch, listed: Frozen<List<Size>
       var tips = if fork == branch.fork {
         copy branch.tips
       } else {
-        dag.neighbors(tip.node).filter_map(neighbor => gates.step(tip, neighbor))
+        @dag.neighbors(tip.node).filter_map(neighbor => gates.step(tip, neighbor))
       }
 
       tips.retain(other => other.node != listed[fork])
-      if not tips.is_empty() { @enqueue(dag, Branch { trunk: listed, fork, tips }) }
+      if not tips.is_empty() { @enqueue(Branch { trunk: listed, fork, tips }) }
     }
 
     tip = gates.step(tip, listed[fork]) else panic("a listed path is open")
@@ -61,16 +60,18 @@ fn Listing.divide(edit self, dag: Dag, branch: Branch, listed: Frozen<List<Size>
 
 // The path is found again when its turn comes. To keep one for each branch would take memory that's
 // quadratic in a path's length.
-fn Listing.enqueue(edit self, dag: Dag, take branch: Branch) {
-  path = @shortest(dag, branch) else return
+fn Listing.enqueue(edit self, take branch: Branch) {
+  path = @shortest(branch) else return
   @queue.push(Queued { branch, shortest_size: path.size }, is_shorter)
 }
 
-fn Listing.shortest(self, dag: Dag, branch: Branch) -> List<Size>? {
+fn Listing.shortest(self, branch: Branch) -> List<Size>? {
+  require branch.tips.all(tip => @gates.admits(tip))
+
   prefix = branch.trunk[..branch.fork]
   var gates = copy @gates
   for node in prefix { gates.is_barred[node] = true }
-  rest = try Search.run(dag, gates, branch.tips).path_to(@goal)
+  rest = try search.shortest_path(@dag, gates, branch.tips, @goal)
   prefix + rest
 }
 

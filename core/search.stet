@@ -1,70 +1,149 @@
 // Finds open paths, breadth first, in time that's linear in the size of the graph.
-//
-// A path is open if none of its arrows starts at a fixed node, and wherever two arrowheads meet,
-// that node is fixed or leads to one that is. So a path that follows an arrow into any other node
-// can only go on along arrows. We say that it's *falling*.
+
+part proofs/search
 
 import ./dag { Dag }
+import ./gates { Gates, Tip, allows_open_paths }
+import ./rule { are_disjoint, connects, is_in, is_open, is_path }
 
-// Where an open path may go.
-pub data Gates {
-  // No arrow that starts at one of these nodes may be crossed, in either direction.
-  is_shut: List<Bool>,
-  // Two arrowheads may meet at these nodes.
-  is_opened: List<Bool>,
-  // No path may enter these nodes.
-  is_barred: List<Bool>,
-}
-
-pub fn Gates.given(dag: Dag, fixed: [Bool]) -> Gates {
-  Gates {
-    is_shut: fixed,
-    is_opened: dag.ancestors(fixed),
-    is_barred: List.filled(dag.size(), false),
+// Returns a shortest path from `left` to `right` that's open while `fixed` is held fixed.
+pub fn open_path(dag: Dag, left: [Bool], right: [Bool], fixed: [Bool]) -> List<Size>? {
+  require left.size == dag.size(), right.size == dag.size(), fixed.size == dag.size()
+  claim if result is some(path) { connects(dag, path, left, right, fixed) }
+  claim if result is none and are_disjoint(left, fixed) and are_disjoint(right, fixed) {
+    every path: List<Size> { not connects(dag, path, left, right, fixed) }
   }
-}
 
-// The same, for just the paths that leave `cause` against an arrow. A path never comes back to its
-// start, so those are the ones that cross no arrow that starts there.
-pub fn Gates.behind(dag: Dag, cause: Size, fixed: [Bool]) -> Gates {
-  var gates = Gates.given(dag, fixed)
-  gates.is_shut[cause] = true
-  gates
-}
-
-// The end of a path, which is all that decides where it can go next.
-pub data Tip { node: Size, is_falling: Bool = false }
-
-// Returns the tip of a path that goes on to a neighbor, or none if that would block it.
-pub fn Gates.step(self, tip: Tip, neighbor: Size) -> Tip? {
-  if @is_barred[neighbor] { return none }
-  if neighbor > tip.node {
-    if @is_shut[tip.node] { return none }
-    Tip { node: neighbor, is_falling: not @is_opened[neighbor] }
-  } else {
-    if tip.is_falling or @is_shut[neighbor] { return none }
-    Tip { node: neighbor }
+  gates = Gates.given(dag, fixed)
+  prove every path: List<Size> { gates.matches_rule(dag, fixed, path) } by {
+    allows_open_paths(dag, gates, fixed, path)
   }
+
+  shortest_path(dag, gates, tips_of(left), right)
+}
+
+// Returns the nodes that aren't fixed, and that no open path from `left` reaches.
+pub fn separated(dag: Dag, left: [Bool], fixed: [Bool]) -> List<Bool> {
+  require left.size == dag.size(), fixed.size == dag.size()
+  claim result.size == dag.size()
+  claim if are_disjoint(left, fixed) {
+    every path: List<Size> { not connects(dag, path, left, result, fixed) }
+  }
+
+  gates = Gates.given(dag, fixed)
+  search = Search.run(dag, gates, tips_of(left))
+  prove every path: List<Size> {
+    if is_path(dag, path) and gates.allows(path) and is_in(left, path[0]) {
+      search.covers(gates.tip_at(path, path.size - 1))
+    }
+  } by {
+    follows_path(search, dag, gates, path, path.size - 1)
+  }
+
+  prove every path: List<Size> { gates.matches_rule(dag, fixed, path) } by {
+    allows_open_paths(dag, gates, fixed, path)
+  }
+
+  List.filled_by(dag.size(), node => not fixed[node] and search.latest[node] is none)
+}
+
+// Returns a shortest path that the gates allow, from one of the starts to one of the goals.
+pub fn shortest_path(dag: Dag, gates: Gates, starts: [Tip], goals: [Bool]) -> List<Size>? {
+  require goals.size == dag.size()
+  proved require gates.suits(dag), every start in starts { gates.admits(start) }
+  claim if result is some(path) {
+    is_path(dag, path)
+      and gates.allows(path)
+      and is_in(goals, path[path.size - 1])
+      and any start in starts { start.can_begin(path) }
+  }
+
+  claim if result is none {
+    every path: List<Size> {
+      if is_path(dag, path) and gates.allows(path) and starts.has(Tip { node: path[0] }) {
+        not is_in(goals, path[path.size - 1])
+      }
+    }
+  }
+
+  search = Search.run(dag, gates, starts)
+  prove every path: List<Size> {
+    if is_path(dag, path) and gates.allows(path) and starts.has(Tip { node: path[0] }) {
+      search.covers(gates.tip_at(path, path.size - 1))
+    }
+  } by {
+    follows_path(search, dag, gates, path, path.size - 1)
+  }
+
+  last = try search.visits.find_where(visit => goals[visit.tip.node])
+  route = search.route_to(last)
+  path = route.map(at => search.visits[at].tip.node)
+  proof route_is_allowed(search, dag, gates, starts, route, path)
+  path
+}
+
+// Returns a tip for each node of a set, for the paths that start there.
+fn tips_of(set: [Bool]) -> List<Tip> {
+  claim every tip in result { is_in(set, tip.node) and not tip.is_falling }
+  claim every node in 0..set.size {
+    if set[node] { result.has(Tip { node }) }
+  }
+
+  var tips = List<Tip>()
+  for node, is_member in set {
+    invariant every tip in tips { is_in(set, tip.node) and not tip.is_falling }
+    invariant every other in 0..node {
+      if set[other] { tips.has(Tip { node: other }) }
+    }
+
+    if is_member { tips.push(Tip { node }) }
+  }
+
+  tips
 }
 
 // `previous` is the position of the visit that this one was reached from.
 type Visit { tip: Tip, previous: Size? }
 
 // All the tips that open paths reach, nearest first.
-pub type Search {
+type Search {
   visits: List<Visit>,
   // The position of each node's latest visit.
   latest: List<Size?>,
 }
+  claim is_log(@visits, @latest)
 
-pub fn Search.run(dag: Dag, gates: Gates, starts: [Tip]) -> Search {
+fn Search.run(dag: Dag, gates: Gates, starts: [Tip]) -> Search {
+  proved require gates.suits(dag), every start in starts { gates.admits(start) }
+  claim result.latest.size == dag.size() and result.is_sound(dag, gates, starts)
+  claim every start in starts { result.covers(start) }
+  claim result.has_explored(dag, gates, result.visits.size)
+
   var search = Search { visits: [], latest: List.filled(dag.size(), none) }
-  for tip in starts { search.offer(Visit { tip, previous: none }) }
+  for done, tip in starts {
+    invariant search.latest.size == dag.size() and search.is_sound(dag, gates, starts)
+    invariant every start in starts[..done] { search.covers(start) }
+
+    search.offer(Visit { tip, previous: none })
+  }
 
   var at: Size = 0
   while at < search.visits.size {
+    invariant search.latest.size == dag.size() and search.is_sound(dag, gates, starts)
+    invariant every start in starts { search.covers(start) }
+    invariant at <= search.visits.size and search.has_explored(dag, gates, at)
+
     tip = search.visits[at].tip
-    for neighbor in dag.neighbors(tip.node) {
+    neighbors = dag.neighbors(tip.node)
+    for done, neighbor in neighbors {
+      invariant search.latest.size == dag.size() and search.is_sound(dag, gates, starts)
+      invariant every start in starts { search.covers(start) }
+      invariant at < search.visits.size and search.visits[at].tip == tip
+      invariant search.has_explored(dag, gates, at)
+      invariant every i in 0..done {
+        if gates.step(tip, neighbors[i]) is some(next) { search.covers(next) }
+      }
+
       if gates.step(tip, neighbor) is some(next) { search.offer(Visit { tip: next, previous: at }) }
     }
 
@@ -78,6 +157,14 @@ pub fn Search.run(dag: Dag, gates: Gates, starts: [Tip]) -> Search {
 // never stops falling, so the second one can't have come through the first, and no path repeats a
 // node.
 fn Search.offer(edit self, visit: Visit) {
+  require visit.tip.node < @latest.size
+  proved require if visit.previous is some(previous) { previous < @visits.size }
+  claim @latest.size == old @latest.size and @covers(visit.tip)
+  claim @visits == old @visits or @visits == old @visits + [visit]
+  claim every tip: Tip {
+    if (old self).covers(tip) { @covers(tip) }
+  }
+
   if @covers(visit.tip) { return }
   @latest[visit.tip.node] = @visits.size
   @visits.push(visit)
@@ -85,40 +172,25 @@ fn Search.offer(edit self, visit: Visit) {
 
 // Whether the search has been to this tip, or to one that can go everywhere that it can.
 fn Search.covers(self, tip: Tip) -> Bool {
-  @latest[tip.node] is some(at) and (tip.is_falling or not @visits[at].tip.is_falling)
+  tip.node < @latest.size
+    and @latest[tip.node] is some(at)
+    and (tip.is_falling or not @visits[at].tip.is_falling)
 }
 
-pub fn Search.has_reached(self, node: Size) -> Bool { @latest[node] is not none }
+// Returns the positions of the visits that led to this one, from a start onward.
+fn Search.route_to(self, last: Size) -> List<Size> {
+  require last < @visits.size
+  claim @is_route(result) and result[result.size - 1] == last
 
-// Returns a shortest open path from one of the starts to one of the goals.
-pub fn Search.path_to(self, goals: [Bool]) -> List<Size>? {
-  var at = try @visits.find_where(visit => goals[visit.tip.node])
-  var path: List<Size> = [@visits[at].tip.node]
+  var at = last, backward: List<Size> = [last]
   while @visits[at].previous is some(previous) {
+    invariant backward.size >= 1 and backward[0] == last and backward[backward.size - 1] == at
+    invariant every position in backward { position < @visits.size }
+    invariant every i in 1..backward.size { @visits[backward[i - 1]].previous == backward[i] }
+
     at = previous
-    path.push(@visits[at].tip.node)
+    backward.push(at)
   }
 
-  path.reversed()
-}
-
-// Returns a tip for each node of a set, for the paths that start there.
-pub fn tips_of(set: [Bool]) -> List<Tip> {
-  var tips = List<Tip>()
-  for node, is_member in set {
-    if is_member { tips.push(Tip { node }) }
-  }
-
-  tips
-}
-
-// Returns a shortest path from `left` to `right` that's open while `fixed` is held fixed.
-pub fn open_path(dag: Dag, left: [Bool], right: [Bool], fixed: [Bool]) -> List<Size>? {
-  Search.run(dag, Gates.given(dag, fixed), tips_of(left)).path_to(right)
-}
-
-// Returns the nodes that aren't fixed, and that no open path from `left` reaches.
-pub fn separated(dag: Dag, left: [Bool], fixed: [Bool]) -> List<Bool> {
-  search = Search.run(dag, Gates.given(dag, fixed), tips_of(left))
-  List.filled_by(dag.size(), node => not fixed[node] and not search.has_reached(node))
+  backward.reversed()
 }

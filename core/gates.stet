@@ -1,0 +1,71 @@
+// The rule of d-separation, put in a form that a search can apply one arrow at a time.
+//
+// A path is open if none of its arrows starts at a fixed node, and wherever two arrowheads meet,
+// that node is fixed or leads to one that is. So a path that follows an arrow into any other node
+// can only go on along arrows. We say that it's *falling*.
+
+part proofs/gates
+
+import ./dag { Dag, leads_into_by_child }
+import ./rule { is_in, is_open, is_path }
+
+// Where an open path may go.
+pub data Gates {
+  // No arrow that starts at one of these nodes may be crossed, in either direction.
+  is_shut: List<Bool>,
+  // Two arrowheads may meet at these nodes.
+  is_opened: List<Bool>,
+  // No path may enter these nodes.
+  is_barred: List<Bool>,
+}
+
+// The end of a path, which is all that decides where it can go next.
+pub data Tip { node: Size, is_falling: Bool = false }
+
+pub fn Gates.given(dag: Dag, fixed: [Bool]) -> Gates {
+  require fixed.size == dag.size()
+  claim result.suits(dag) and result.opens_for(dag, fixed) and result.is_shut == fixed
+
+  prove every node in 0..dag.size() {
+    every child in 0..dag.size() {
+      if dag.has_arrow(node, child) and dag.leads_into(child, fixed) { dag.leads_into(node, fixed) }
+    }
+  } by {
+    leads_into_by_child(dag, node, fixed)
+  }
+
+  Gates {
+    is_shut: fixed,
+    is_opened: dag.ancestors(fixed),
+    is_barred: List.filled(dag.size(), false),
+  }
+}
+
+// The same, for just the paths that leave `cause` against an arrow. A path never comes back to its
+// start, so those are the ones that cross no arrow that starts there.
+pub fn Gates.behind(dag: Dag, cause: Size, fixed: [Bool]) -> Gates {
+  require cause < dag.size(), fixed.size == dag.size()
+  claim result.suits(dag) and result.opens_for(dag, fixed)
+  claim result.is_shut == fixed.with_item_at(cause, true)
+
+  var gates = Gates.given(dag, fixed)
+  gates.is_shut[cause] = true
+  gates
+}
+
+// Returns the tip of a path that goes on to a neighbor, or none if that would block it.
+pub fn Gates.step(self, tip: Tip, neighbor: Size) -> Tip? {
+  if @is_barred[neighbor] { return none }
+  if neighbor > tip.node {
+    if @is_shut[tip.node] { return none }
+    Tip { node: neighbor, is_falling: not @is_opened[neighbor] }
+  } else {
+    if tip.is_falling or @is_shut[neighbor] { return none }
+    Tip { node: neighbor }
+  }
+}
+
+// Whether a path can have this tip. One that's at an opened node isn't falling.
+pub fn Gates.admits(self, tip: Tip) -> Bool {
+  tip.node < @is_opened.size and not (tip.is_falling and @is_opened[tip.node])
+}

@@ -1,0 +1,126 @@
+part of search
+
+// Each node has its latest visit on record, and is only visited again as `offer` says.
+spec fn is_log(visits: [Visit], latest: [Size?]) -> Bool {
+  (every node, entry in latest {
+    if entry is some(at) { at < visits.size and visits[at].tip.node == node }
+  })
+    and (every at, visit in visits {
+      visit.tip.node < latest.size
+        and (latest[visit.tip.node] is some(last)
+          and last < visits.size
+          and (visit.tip.is_falling or not visits[last].tip.is_falling))
+        and if visit.previous is some(previous) { previous < at }
+    })
+    and every later in 0..visits.size {
+      every earlier in 0..later {
+        if visits[earlier].tip.node == visits[later].tip.node {
+          visits[earlier].tip.is_falling and not visits[later].tip.is_falling
+        }
+      }
+    }
+}
+
+// Each visit is a start, or one step on from its previous visit.
+spec fn Search.is_sound(self, dag: Dag, gates: Gates, starts: [Tip]) -> Bool {
+  require gates.suits(dag), @latest.size == dag.size()
+
+  every visit in @visits {
+    gates.admits(visit.tip) and match visit.previous {
+      none => starts.has(visit.tip)
+      some(at) => dag.joins(@visits[at].tip.node, visit.tip.node)
+        and gates.step(@visits[at].tip, visit.tip.node) == visit.tip
+    }
+  }
+}
+
+// Every step from the first `count` visits has been offered.
+spec fn Search.has_explored(self, dag: Dag, gates: Gates, count: Int) -> Bool {
+  require gates.suits(dag), @latest.size == dag.size(), count <= @visits.size
+
+  every at in 0..count {
+    every neighbor in 0..dag.size() {
+      if dag.joins(@visits[at].tip.node, neighbor)
+          and gates.step(@visits[at].tip, neighbor) is some(next) {
+        @covers(next)
+      }
+    }
+  }
+}
+
+spec fn Search.is_route(self, route: [Size]) -> Bool {
+  route.size >= 1
+    and (every at in route { at < @visits.size })
+    and @visits[route[0]].previous is none
+    and every i in 1..route.size { @visits[route[i]].previous == route[i - 1] }
+}
+
+// A finished search has been everywhere that an allowed path goes.
+proof fn follows_path(search: Search, dag: Dag, gates: Gates, path: [Size], at: Int) {
+  require gates.suits(dag), search.latest.size == dag.size()
+  require search.has_explored(dag, gates, search.visits.size)
+  require is_path(dag, path), gates.allows(path), 0 <= at < path.size
+  require search.covers(Tip { node: path[0] })
+  decreases at
+  claim search.covers(gates.tip_at(path, at))
+
+  if at > 0 {
+    follows_path(search, dag, gates, path, at - 1)
+    if search.latest[path[at - 1]] is some(before) {
+      prove gates.step(search.visits[before].tip, path[at]) == gates.tip_at(path, at)
+    }
+  }
+}
+
+// Along a route, positions only grow, and a path that's falling goes on falling.
+proof fn route_is_ordered(
+  search: Search,
+  dag: Dag,
+  gates: Gates,
+  starts: [Tip],
+  route: [Size],
+  earlier: Int,
+  later: Int,
+) {
+  require gates.suits(dag), search.latest.size == dag.size(), search.is_sound(dag, gates, starts)
+  require search.is_route(route), 0 <= earlier < later < route.size
+  decreases later
+  claim route[earlier] < route[later]
+  claim if search.visits[route[earlier]].tip.is_falling {
+    search.visits[route[later]].tip.is_falling
+  }
+
+  prove search.visits[route[later]].previous == route[later - 1]
+
+  if earlier < later - 1 {
+    route_is_ordered(search, dag, gates, starts, route, earlier, later - 1)
+  }
+}
+
+proof fn route_is_allowed(
+  search: Search,
+  dag: Dag,
+  gates: Gates,
+  starts: [Tip],
+  route: [Size],
+  path: [Size],
+) {
+  require gates.suits(dag), search.latest.size == dag.size(), search.is_sound(dag, gates, starts)
+  require search.is_route(route), path.size == route.size
+  require every i in 0..route.size { path[i] == search.visits[route[i]].tip.node }
+  claim is_path(dag, path) and gates.allows(path)
+  claim any start in starts { start.can_begin(path) }
+
+  prove every i in 1..path.size {
+    dag.joins(path[i - 1], path[i])
+      and gates.step(search.visits[route[i - 1]].tip, path[i]) == search.visits[route[i]].tip
+  }
+
+  prove every later in 0..path.size {
+    every earlier in 0..later { path[earlier] != path[later] }
+  } by {
+    route_is_ordered(search, dag, gates, starts, route, earlier, later)
+  }
+
+  prove search.visits[route[0]].tip.can_begin(path)
+}

@@ -1,0 +1,38 @@
+// The rule of d-separation, in SPEC.md's terms. The claims in the other modules are stated with
+// these definitions, which are never compiled and share nothing with the searches.
+
+import ./dag { Dag }
+
+pub spec fn is_in(set: [Bool], node: Int) -> Bool { 0 <= node < set.size and set[node] }
+
+pub spec fn are_disjoint(a: [Bool], b: [Bool]) -> Bool {
+  every node in 0..a.size { not (a[node] and is_in(b, node)) }
+}
+
+// A path follows arrows, in either direction, and has no node twice.
+pub spec fn is_path(dag: Dag, path: [Size]) -> Bool {
+  path.size >= 1
+    and (every node in path { node < dag.size() })
+    and (every at in 1..path.size { dag.joins(path[at - 1], path[at]) })
+    and every at in 0..path.size {
+      every before in 0..at { path[before] != path[at] }
+    }
+}
+
+// Where two arrowheads meet, that node or a descendant is fixed. No other node on the way is fixed.
+pub spec fn is_open(dag: Dag, path: [Size], fixed: [Bool]) -> Bool {
+  every at in 1..path.size - 1 {
+    if dag.has_arrow(path[at - 1], path[at]) and dag.has_arrow(path[at + 1], path[at]) {
+      dag.leads_into(path[at], fixed)
+    } else {
+      not is_in(fixed, path[at])
+    }
+  }
+}
+
+pub spec fn connects(dag: Dag, path: [Size], left: [Bool], right: [Bool], fixed: [Bool]) -> Bool {
+  is_path(dag, path)
+    and is_in(left, path[0])
+    and is_in(right, path[path.size - 1])
+    and is_open(dag, path, fixed)
+}
