@@ -2,16 +2,42 @@
 
 import ./cuts { Scope }
 import ./dag { Dag }
-import ./gates { Gates, Tip }
+import ./gates { Gates, Tip, allows_open_back_doors }
+import ./rule { blocks_back_doors, is_in, is_open_back_door, is_path }
 import ./search
 
 // An effect to estimate, and what's available to adjust for.
-pub data Study { cause: Size, effect: Size, is_measured: List<Bool> }
+pub data Study { cause: Size, effect: Size, is_measured: List<Bool> } where cause != effect
+
+fn Study.is_about(self, dag: Dag) -> Bool {
+  @cause < dag.size() and @effect < dag.size() and @is_measured.size == dag.size()
+}
+
+// The back-door criterion, for a set that has only measured nodes.
+pub spec fn is_valid(dag: Dag, study: Study, set: [Bool]) -> Bool {
+  set.size == dag.size()
+    and (every node in 0..set.size {
+      if set[node] {
+        is_in(study.is_measured, node) and node != study.effect and not dag.leads(study.cause, node)
+      }
+    })
+    and blocks_back_doors(dag, study.cause, study.effect, set)
+}
 
 pub type Flaw = affected(Size) | leaves_open(List<Size>) | unmeasured(Size)
 
 // Returns what's wrong with adjusting for a set, or none if it's valid.
 pub fn find_flaw(dag: Dag, study: Study, set: [Bool]) -> Flaw? {
+  require study.is_about(dag), set.size == dag.size(), not set[study.effect]
+  claim (result is none) == is_valid(dag, study, set)
+  claim if result is some(flaw) {
+    match flaw {
+      :affected(node) => is_in(set, node) and dag.leads(study.cause, node)
+      :leaves_open(path) => is_open_back_door(dag, path, study.cause, study.effect, set)
+      :unmeasured(node) => is_in(set, node) and not is_in(study.is_measured, node)
+    }
+  }
+
   is_affected = dag.descendants(study.cause)
   for node in 0..dag.size() {
     if set[node] and is_affected[node] { return :affected(node) }
@@ -50,6 +76,22 @@ pub fn find_minimal(dag: Dag, study: Study) -> Finding {
 
 // Returns a shortest open path from the cause to the effect that starts against an arrow.
 fn open_back_door(dag: Dag, study: Study, fixed: [Bool]) -> List<Size>? {
+  require study.is_about(dag), fixed.size == dag.size(), not fixed[study.effect]
+  claim (result is none) == blocks_back_doors(dag, study.cause, study.effect, fixed)
+  claim if result is some(path) {
+    is_open_back_door(dag, path, study.cause, study.effect, fixed)
+  }
+
   gates = Gates.behind(dag, study.cause, fixed)
+  prove every path: List<Size> {
+    is_open_back_door(dag, path, study.cause, study.effect, fixed)
+      == (is_path(dag, path)
+        and gates.allows(path)
+        and path[0] == study.cause
+        and path[path.size - 1] == study.effect)
+  } by {
+    allows_open_back_doors(dag, gates, study.cause, study.effect, fixed, path)
+  }
+
   search.shortest_path(dag, gates, [Tip { node: study.cause }], dag.only(study.effect))
 }

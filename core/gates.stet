@@ -7,7 +7,7 @@
 part proofs/gates
 
 import ./dag { Dag, leads_into_by_child }
-import ./rule { is_in, is_open, is_path }
+import ./rule { is_in, is_open, is_open_back_door, is_path }
 
 // Where an open path may go.
 pub data Gates {
@@ -45,8 +45,7 @@ pub fn Gates.given(dag: Dag, fixed: [Bool]) -> Gates {
 // start, so those are the ones that cross no arrow that starts there.
 pub fn Gates.behind(dag: Dag, cause: Size, fixed: [Bool]) -> Gates {
   require cause < dag.size(), fixed.size == dag.size()
-  claim result.suits(dag) and result.opens_for(dag, fixed)
-  claim result.is_shut == fixed.with_item_at(cause, true)
+  claim result.are_behind(dag, cause, fixed)
 
   var gates = Gates.given(dag, fixed)
   gates.is_shut[cause] = true

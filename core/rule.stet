@@ -36,3 +36,23 @@ pub spec fn connects(dag: Dag, path: [Size], left: [Bool], right: [Bool], fixed:
     and is_in(right, path[path.size - 1])
     and is_open(dag, path, fixed)
 }
+
+// An open path that enters the cause from behind.
+pub spec fn is_open_back_door(
+  dag: Dag,
+  path: [Size],
+  cause: Int,
+  effect: Int,
+  fixed: [Bool],
+) -> Bool {
+  is_path(dag, path)
+    and path.size >= 2
+    and path[0] == cause
+    and path[path.size - 1] == effect
+    and dag.has_arrow(path[1], cause)
+    and is_open(dag, path, fixed)
+}
+
+pub spec fn blocks_back_doors(dag: Dag, cause: Int, effect: Int, fixed: [Bool]) -> Bool {
+  every path: List<Size> { not is_open_back_door(dag, path, cause, effect, fixed) }
+}

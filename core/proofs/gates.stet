@@ -56,3 +56,26 @@ pub proof fn allows_open_paths(dag: Dag, gates: Gates, fixed: [Bool], path: [Siz
   require gates.suits(dag), gates.opens_for(dag, fixed), gates.is_shut == fixed
   claim gates.matches_rule(dag, fixed, path)
 }
+
+// These are the gates that `Gates.behind` returns.
+pub spec fn Gates.are_behind(self, dag: Dag, cause: Int, fixed: [Bool]) -> Bool {
+  @suits(dag)
+    and @opens_for(dag, fixed)
+    and every node in 0..dag.size() { @is_shut[node] == (node == cause or is_in(fixed, node)) }
+}
+
+pub proof fn allows_open_back_doors(
+  dag: Dag,
+  gates: Gates,
+  cause: Int,
+  effect: Int,
+  fixed: [Bool],
+  path: [Size],
+) {
+  require gates.are_behind(dag, cause, fixed), cause != effect, not is_in(fixed, effect)
+  claim is_open_back_door(dag, path, cause, effect, fixed)
+    == (is_path(dag, path)
+      and gates.allows(path)
+      and path[0] == cause
+      and path[path.size - 1] == effect)
+}
