@@ -1,9 +1,9 @@
 // Sets of nodes to adjust for, by the back-door criterion.
 
-import ./cuts { Scope }
+import ./cuts { Scope, wider_blocks }
 import ./dag { Dag }
 import ./gates { Gates, Tip, allows_open_back_doors }
-import ./rule { blocks_back_doors, is_in, is_open_back_door, is_path }
+import ./rule { blocks_back_doors, has_no_spare_member, is_in, is_open_back_door, is_path }
 import ./search
 
 // An effect to estimate, and what's available to adjust for.
@@ -59,6 +59,17 @@ pub type Finding =
 
 // Returns a valid set from which nothing can be dropped, if any set is valid.
 pub fn find_minimal(dag: Dag, study: Study) -> Finding {
+  require study.is_about(dag)
+  claim match result {
+    :minimal(set) =>
+      is_valid(dag, study, set) and has_no_spare_member(dag, study.cause, study.effect, set)
+    :impossible(tried, path) => is_open_back_door(dag, path, study.cause, study.effect, tried)
+  }
+
+  claim if result is :impossible(_, _) {
+    every set: List<Bool> { not is_valid(dag, study, set) }
+  }
+
   scope = Scope(dag, study.cause, study.effect)
   is_affected = dag.descendants(study.cause)
 
@@ -69,6 +80,15 @@ pub fn find_minimal(dag: Dag, study: Study) -> Finding {
       and not is_affected[node]
       and node != study.effect
   })
+
+  prove dag.leads(study.cause, study.cause)
+  prove every set: List<Bool> {
+    if is_valid(dag, study, set) {
+      blocks_back_doors(dag, study.cause, study.effect, candidates)
+    }
+  } by {
+    wider_blocks(dag, scope, set, candidates)
+  }
 
   if open_back_door(dag, study, candidates) is some(path) { return :impossible(candidates, path) }
   :minimal(cuts.shrink(dag, scope, candidates))

@@ -6,7 +6,13 @@
 // remaining arrows point. See Darwiche, "Modeling and Reasoning with Bayesian Networks", section
 // 4.5.
 
-import ./dag { Dag }
+part proofs/sides
+
+import ./dag { Dag, leads_into_by_child, leads_on }
+import ./gates { Gates, allows_open_back_doors }
+import ./rule {
+  blocks_back_doors, has_no_spare_member, is_in, is_open_back_door, is_path, is_subset,
+}
 
 pub data Scope {
   cause: Size,
@@ -15,32 +21,111 @@ pub data Scope {
   is_relevant: List<Bool>,
 }
 
+pub spec fn Scope.is_for(self, dag: Dag) -> Bool {
+  @cause < dag.size()
+    and @effect < dag.size()
+    and @cause != @effect
+    and @is_relevant.size == dag.size()
+    and every node in 0..dag.size() {
+      @is_relevant[node] == (dag.leads(node, @cause) or dag.leads(node, @effect))
+    }
+}
+
+// Whether a set has only relevant nodes, and neither the cause nor the effect.
+pub spec fn Scope.has_within(self, set: [Bool]) -> Bool {
+  set.size == @is_relevant.size and every node in 0..set.size {
+    if set[node] { @is_relevant[node] and node != @cause and node != @effect }
+  }
+}
+
 pub fn Scope.new(dag: Dag, cause: Size, effect: Size) -> Scope {
+  require cause < dag.size(), effect < dag.size(), cause != effect
+  claim result.is_for(dag) and result.cause == cause and result.effect == effect
+
   ends = List.filled_by(dag.size(), node => node == cause or node == effect)
   Scope { cause, effect, is_relevant: dag.ancestors(ends) }
 }
 
 fn Scope.keeps(self, parent: Size, child: Size) -> Bool { parent != @cause and @is_relevant[child] }
 
+// Whether the arrow between two neighbors is in scope, and isn't cut.
+fn Scope.links(self, cut: [Bool], a: Size, b: Size) -> Bool {
+  not cut[min(a, b)] and @keeps(min(a, b), max(a, b))
+}
+
 // Keeps the members that border on the effect's region, and then those of them that border on the
 // cause's. Each that's left touches both, so it can't be dropped. In this order, a member that's
 // nearer the effect is preferred, which tends to give a more precise estimate.
 pub fn shrink(dag: Dag, scope: Scope, cut: [Bool]) -> List<Bool> {
-  near_effect = border(dag, scope, region(dag, scope, cut, scope.effect))
-  border(dag, scope, region(dag, scope, near_effect, scope.cause))
+  proved require scope.is_for(dag), scope.has_within(cut)
+  proved require blocks_back_doors(dag, scope.cause, scope.effect, cut)
+  claim is_subset(result, cut) and blocks_back_doors(dag, scope.cause, scope.effect, result)
+  claim has_no_spare_member(dag, scope.cause, scope.effect, result)
+
+  proof blocking_separates(dag, scope, cut)
+  effect_region = region(dag, scope, cut, scope.effect)
+  near_effect = border(dag, scope, effect_region)
+  prove scope.separates(dag, near_effect, effect_region) and is_subset(near_effect, cut)
+  cause_region = region(dag, scope, near_effect, scope.cause)
+  near_both = border(dag, scope, cause_region)
+  prove scope.separates(dag, near_both, cause_region) and is_subset(near_both, near_effect)
+  proof separating_blocks(dag, scope, near_both, cause_region)
+  prove every smaller: List<Bool> {
+    every dropped in 0..near_both.size {
+      if is_subset(smaller, near_both) and near_both[dropped] and not smaller[dropped] {
+        not blocks_back_doors(dag, scope.cause, scope.effect, smaller)
+      }
+    }
+  } by {
+    is_needed(dag, scope, effect_region, cause_region, cut, near_effect, smaller, dropped)
+  }
+
+  near_both
 }
 
 // Returns the nodes that are still joined to `start` once the arrows out of `cut` are gone.
 fn region(dag: Dag, scope: Scope, cut: [Bool], start: Size) -> List<Bool> {
-  var is_inside = dag.only(start), waiting: List<Size> = [start]
-  while waiting.pop() is some(node) {
-    for other in dag.neighbors(node) {
-      parent = min(node, other)
-      if not is_inside[other] and not cut[parent] and scope.keeps(parent, max(node, other)) {
-        is_inside[other] = true
-        waiting.push(other)
+  require start < dag.size(), cut.size == dag.size(), scope.is_relevant.size == dag.size()
+  claim scope.respects(dag, cut, result) and result[start]
+  claim scope.holds_together(dag, cut, start, result)
+
+  var is_inside = dag.only(start), found: List<Size> = [start], at: Size = 0
+  while at < found.size {
+    invariant is_inside.size == dag.size() and is_inside[start] and at <= found.size
+    invariant lists(found, is_inside)
+    invariant scope.holds_together(dag, cut, start, is_inside)
+    invariant every i in 0..at {
+      every other in 0..dag.size() {
+        if dag.joins(found[i], other) and scope.links(cut, found[i], other) { is_inside[other] }
       }
     }
+
+    node = found[at]
+    neighbors = dag.neighbors(node)
+    for done, other in neighbors {
+      invariant is_inside.size == dag.size()
+        and is_inside[start]
+        and at < found.size
+        and found[at] == node
+      invariant lists(found, is_inside)
+      invariant scope.holds_together(dag, cut, start, is_inside)
+      invariant every i in 0..at {
+        every next in 0..dag.size() {
+          if dag.joins(found[i], next) and scope.links(cut, found[i], next) { is_inside[next] }
+        }
+      }
+
+      invariant every i in 0..done {
+        if scope.links(cut, node, neighbors[i]) { is_inside[neighbors[i]] }
+      }
+
+      if not is_inside[other] and scope.links(cut, node, other) {
+        is_inside[other] = true
+        found.push(other)
+      }
+    }
+
+    at += 1
   }
 
   is_inside
@@ -48,6 +133,12 @@ fn region(dag: Dag, scope: Scope, cut: [Bool], start: Size) -> List<Bool> {
 
 // Returns the nodes where an arrow starts that crosses the edge of a region.
 fn border(dag: Dag, scope: Scope, is_inside: [Bool]) -> List<Bool> {
+  require is_inside.size == dag.size(), scope.is_relevant.size == dag.size()
+  claim result.size == dag.size()
+  claim every node in 0..dag.size() {
+    result[node] == any child in 0..dag.size() { scope.crosses(dag, is_inside, node, child) }
+  }
+
   List.filled_by(dag.size(), node => {
     dag.neighbors(node).any(other => {
       other > node and scope.keeps(node, other) and is_inside[node] != is_inside[other]

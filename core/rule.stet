@@ -9,6 +9,12 @@ pub spec fn are_disjoint(a: [Bool], b: [Bool]) -> Bool {
   every node in 0..a.size { not (a[node] and is_in(b, node)) }
 }
 
+pub spec fn is_subset(part: [Bool], whole: [Bool]) -> Bool {
+  part.size == whole.size and every node in 0..part.size {
+    if part[node] { whole[node] }
+  }
+}
+
 // A path follows arrows, in either direction, and has no node twice.
 pub spec fn is_path(dag: Dag, path: [Size]) -> Bool {
   path.size >= 1
@@ -55,4 +61,15 @@ pub spec fn is_open_back_door(
 
 pub spec fn blocks_back_doors(dag: Dag, cause: Int, effect: Int, fixed: [Bool]) -> Bool {
   every path: List<Size> { not is_open_back_door(dag, path, cause, effect, fixed) }
+}
+
+// Whichever members are dropped from the set, some back door is then open.
+pub spec fn has_no_spare_member(dag: Dag, cause: Int, effect: Int, set: [Bool]) -> Bool {
+  every smaller: List<Bool> {
+    every dropped in 0..set.size {
+      if is_subset(smaller, set) and set[dropped] and not smaller[dropped] {
+        not blocks_back_doors(dag, cause, effect, smaller)
+      }
+    }
+  }
 }

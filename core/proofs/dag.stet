@@ -39,3 +39,17 @@ proof fn leads_by_parent(dag: Dag, source: Int, node: Int) {
     leads_by_parent(dag, child, node)
   }
 }
+
+pub proof fn leads_on(dag: Dag, source: Int, middle: Int, node: Int) {
+  require dag.leads(source, middle)
+  decreases max(dag.size() - source, 0)
+  claim if dag.leads(middle, node) { dag.leads(source, node) }
+
+  prove every child in 0..dag.size() {
+    if dag.has_arrow(source, child) and dag.leads(child, middle) and dag.leads(middle, node) {
+      dag.leads(source, node)
+    }
+  } by {
+    leads_on(dag, child, middle, node)
+  }
+}
