@@ -54,6 +54,10 @@ pub fn Gates.behind(dag: Dag, cause: Size, fixed: [Bool]) -> Gates {
 
 // Returns the tip of a path that goes on to a neighbor, or none if that would block it.
 pub fn Gates.step(self, tip: Tip, neighbor: Size) -> Tip? {
+  require tip.node < @is_shut.size, neighbor < @is_shut.size
+  require @is_opened.size == @is_shut.size, @is_barred.size == @is_shut.size
+  claim never panics
+
   if @is_barred[neighbor] { return none }
   if neighbor > tip.node {
     if @is_shut[tip.node] { return none }
@@ -62,9 +66,4 @@ pub fn Gates.step(self, tip: Tip, neighbor: Size) -> Tip? {
     if tip.is_falling or @is_shut[neighbor] { return none }
     Tip { node: neighbor }
   }
-}
-
-// Whether a path can have this tip. One that's at an opened node isn't falling.
-pub fn Gates.admits(self, tip: Tip) -> Bool {
-  tip.node < @is_opened.size and not (tip.is_falling and @is_opened[tip.node])
 }

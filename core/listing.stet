@@ -4,8 +4,11 @@
 // been listed, its other paths are divided again, by where they first leave that one. So each path
 // costs about a search for each of its nodes, however many paths or dead ends there are.
 
+part proofs/listing
+
 import ./dag { Dag }
 import ./gates { Gates, Tip }
+import ./rule { is_open, is_path, is_subset }
 import ./search
 
 // The open paths that begin with `trunk[..fork]`, and go on to one of `tips`.
@@ -16,22 +19,42 @@ type Queued { branch: Branch, shortest_size: Size }
 pub type Listing {
   dag: read Dag,
   gates: Gates,
-  goal: List<Bool>,
+  start: Size,
+  end: Size,
   queue: Heap<Queued> = Heap(),
   // The last path and its branch, which isn't divided until another path is asked for.
   latest: (List<Size>, Branch)? = none,
 }
-  claim @gates.suits(@dag)
+  claim @gates.suits(@dag) and @end < @dag.size()
+  claim every queued in @queue.items() { queued.branch.is_allowed(@dag, @gates, @start) }
+  claim if @latest is some((path, branch)) {
+    branch.is_allowed(@dag, @gates, @start) and branch.has(@dag, @gates, @start, path)
+  }
 
 pub fn Listing.new(dag: Dag, take gates: Gates, start: Size, end: Size) -> Listing {
+  require start < dag.size(), end < dag.size()
   proved require gates.suits(dag)
+  claim result.has_terms(dag, old gates, start, end)
 
-  var listing = Listing { dag, gates, goal: dag.only(end) }
+  var listing = Listing { dag, gates, start, end }
   listing.enqueue(Branch { trunk: Frozen.of(List<Size>()), fork: 0, tips: [Tip { node: start }] })
   listing
 }
 
 pub fn Listing.next(edit self) -> List<Size>? {
+  claim @has_terms(old @dag, old @gates, old @start, old @end)
+  claim if result is some(path) {
+    is_allowed_from(@dag, @gates, @start, path) and path[path.size - 1] == @end
+  }
+
+  claim if result is some(path) {
+    every fixed: List<Bool> {
+      if @gates.opens_for(@dag, fixed) and is_subset(fixed, @gates.is_shut) {
+        is_open(@dag, path, fixed)
+      }
+    }
+  }
+
   if @latest.take() is some((path, branch)) { @divide(branch, Frozen.of(path)) }
   branch = (try @queue.pop(is_shorter)).branch
   path = @shortest(branch) else panic("only a branch that has a path is queued")
@@ -40,38 +63,69 @@ pub fn Listing.next(edit self) -> List<Size>? {
 }
 
 fn Listing.divide(edit self, branch: Branch, listed: Frozen<List<Size>>) {
-  var gates = copy @gates, tip = Tip { node: listed[0] }
+  proved require branch.is_allowed(@dag, @gates, @start), branch.has(@dag, @gates, @start, listed)
+  claim @has_terms(old @dag, old @gates, old @start, old @end)
+
+  var is_behind = List.filled(@dag.size(), false), tip = Tip { node: listed[0] }
   for fork in 1..listed.size {
-    gates.is_barred[tip.node] = true
+    invariant @has_terms(old @dag, old @gates, old @start, old @end)
+    invariant tip == @gates.tip_at(listed, fork - 1)
+    invariant is_behind.size == @dag.size() and every at in 0..fork - 1 { is_behind[listed[at]] }
+
+    is_behind[tip.node] = true
     if fork >= branch.fork {
-      var tips = if fork == branch.fork {
+      steps = if fork == branch.fork {
         copy branch.tips
       } else {
-        @dag.neighbors(tip.node).filter_map(neighbor => gates.step(tip, neighbor))
+        @dag.neighbors(tip.node).filter_map(neighbor => @gates.step(tip, neighbor))
       }
 
-      tips.retain(other => other.node != listed[fork])
+      tips = steps.filter(step => not is_behind[step.node] and step.node != listed[fork])
+      prove every step in tips { can_follow(@dag, @gates, @start, listed[..fork], step) }
       if not tips.is_empty() { @enqueue(Branch { trunk: listed, fork, tips }) }
     }
 
-    tip = gates.step(tip, listed[fork]) else panic("a listed path is open")
+    tip = @gates.step(tip, listed[fork]) else panic("a listed path is open")
   }
 }
 
 // The path is found again when its turn comes. To keep one for each branch would take memory that's
 // quadratic in a path's length.
 fn Listing.enqueue(edit self, take branch: Branch) {
+  proved require branch.is_allowed(@dag, @gates, @start)
+  claim @has_terms(old @dag, old @gates, old @start, old @end)
+
   path = @shortest(branch) else return
   @queue.push(Queued { branch, shortest_size: path.size }, is_shorter)
 }
 
 fn Listing.shortest(self, branch: Branch) -> List<Size>? {
-  require branch.tips.all(tip => @gates.admits(tip))
+  proved require branch.is_allowed(@dag, @gates, @start)
+  claim if result is some(path) {
+    branch.has(@dag, @gates, @start, path) and path[path.size - 1] == @end
+  }
 
   prefix = branch.trunk[..branch.fork]
-  var gates = copy @gates
-  for node in prefix { gates.is_barred[node] = true }
-  rest = try search.shortest_path(@dag, gates, branch.tips, @goal)
+  var is_barred = copy @gates.is_barred
+  for done, node in prefix {
+    invariant is_barred.size == @dag.size() and every at in 0..done { is_barred[prefix[at]] }
+    invariant every other in 0..@dag.size() {
+      if @gates.is_barred[other] { is_barred[other] }
+    }
+
+    is_barred[node] = true
+  }
+
+  gates = Gates { ..@gates, is_barred }
+  rest = try search.shortest_path(@dag, gates, branch.tips, @dag.only(@end))
+  prove @gates.allows(rest)
+  prove every at in 1..rest.size { not prefix.has(rest[at]) }
+  prove every tip in branch.tips {
+    if tip.can_begin(rest) { is_allowed_from(@dag, @gates, @start, prefix + rest) }
+  } by {
+    joins_up(@dag, @gates, @start, prefix, tip, rest)
+  }
+
   prefix + rest
 }
 

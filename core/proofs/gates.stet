@@ -19,6 +19,11 @@ pub spec fn Gates.opens_for(self, dag: Dag, fixed: [Bool]) -> Bool {
   }
 }
 
+// Whether a path can have this tip. One that's at an opened node isn't falling.
+pub spec fn Gates.admits(self, tip: Tip) -> Bool {
+  tip.node < @is_opened.size and not (tip.is_falling and @is_opened[tip.node])
+}
+
 pub spec fn Gates.allows(self, path: [Size]) -> Bool {
   (every at in 1..path.size {
     not is_in(@is_shut, min(path[at - 1], path[at])) and not is_in(@is_barred, path[at])
