@@ -2,7 +2,7 @@
 
 import ./cuts { Scope, wider_blocks }
 import ./dag { Dag }
-import ./gates { Gates, Tip, allows_open_back_doors }
+import ./gates { Gates, Tip }
 import ./rule { blocks_back_doors, has_no_spare_member, is_in, is_open_back_door, is_path }
 import ./search
 
@@ -81,7 +81,6 @@ pub fn find_minimal(dag: Dag, study: Study) -> Finding {
       and node != study.effect
   })
 
-  prove dag.leads(study.cause, study.cause)
   prove every set: List<Bool> {
     if is_valid(dag, study, set) {
       blocks_back_doors(dag, study.cause, study.effect, candidates)
@@ -109,8 +108,6 @@ fn open_back_door(dag: Dag, study: Study, fixed: [Bool]) -> List<Size>? {
         and gates.allows(path)
         and path[0] == study.cause
         and path[path.size - 1] == study.effect)
-  } by {
-    allows_open_back_doors(dag, gates, study.cause, study.effect, fixed, path)
   }
 
   search.shortest_path(dag, gates, [Tip { node: study.cause }], dag.only(study.effect))

@@ -8,7 +8,7 @@
 
 part proofs/sides
 
-import ./dag { Dag, leads_into_by_child, leads_on }
+import ./dag { Dag, leads_on }
 import ./gates { Gates, allows_open_back_doors }
 import ./rule {
   blocks_back_doors, has_no_spare_member, is_in, is_open_back_door, is_path, is_subset,
@@ -93,7 +93,6 @@ fn region(dag: Dag, scope: Scope, cut: [Bool], start: Size) -> List<Bool> {
   while at < found.size {
     invariant is_inside.size == dag.size() and is_inside[start] and at <= found.size
     invariant lists(found, is_inside)
-    invariant scope.holds_together(dag, cut, start, is_inside)
     invariant every i in 0..at {
       every other in 0..dag.size() {
         if dag.joins(found[i], other) and scope.links(cut, found[i], other) { is_inside[other] }
@@ -103,12 +102,6 @@ fn region(dag: Dag, scope: Scope, cut: [Bool], start: Size) -> List<Bool> {
     node = found[at]
     neighbors = dag.neighbors(node)
     for done, other in neighbors {
-      invariant is_inside.size == dag.size()
-        and is_inside[start]
-        and at < found.size
-        and found[at] == node
-      invariant lists(found, is_inside)
-      invariant scope.holds_together(dag, cut, start, is_inside)
       invariant every i in 0..at {
         every next in 0..dag.size() {
           if dag.joins(found[i], next) and scope.links(cut, found[i], next) { is_inside[next] }

@@ -83,11 +83,10 @@ pub fn Dag.ancestors(self, set: [Bool]) -> List<Bool> {
 
   var found = copy set
   for node in reverse 0..@size() {
-    invariant found.size == @size()
-    invariant every other in 0..node { found[other] == set[other] }
+    // Children have higher numbers, so they're settled before their parents.
     invariant every other in node..@size() { found[other] == @leads_into(other, set) }
+    invariant every other in 0..node { found[other] == set[other] }
 
-    proof leads_into_by_child(self, node, set)
     if @neighbors(node).any(other => other > node and found[other]) { found[node] = true }
   }
 
@@ -102,7 +101,7 @@ pub fn Dag.descendants(self, source: Size) -> List<Bool> {
 
   var found = @only(source)
   for node in source + 1..@size() {
-    invariant found.size == @size()
+    // Parents have lower numbers, so they're settled before their children.
     invariant every other in 0..node { found[other] == @leads(source, other) }
     invariant every other in node..@size() { not found[other] }
 

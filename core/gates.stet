@@ -6,7 +6,7 @@
 
 part proofs/gates
 
-import ./dag { Dag, leads_into_by_child }
+import ./dag { Dag }
 import ./rule { is_in, is_open, is_open_back_door, is_path }
 
 // Where an open path may go.
@@ -25,14 +25,6 @@ pub data Tip { node: Size, is_falling: Bool = false }
 pub fn Gates.given(dag: Dag, fixed: [Bool]) -> Gates {
   require fixed.size == dag.size()
   claim result.suits(dag) and result.opens_for(dag, fixed) and result.is_shut == fixed
-
-  prove every node in 0..dag.size() {
-    every child in 0..dag.size() {
-      if dag.has_arrow(node, child) and dag.leads_into(child, fixed) { dag.leads_into(node, fixed) }
-    }
-  } by {
-    leads_into_by_child(dag, node, fixed)
-  }
 
   Gates {
     is_shut: fixed,

@@ -68,7 +68,6 @@ fn Listing.divide(edit self, branch: Branch, listed: Frozen<List<Size>>) {
 
   var is_behind = List.filled(@dag.size(), false), tip = Tip { node: listed[0] }
   for fork in 1..listed.size {
-    invariant @has_terms(old @dag, old @gates, old @start, old @end)
     invariant tip == @gates.tip_at(listed, fork - 1)
     invariant is_behind.size == @dag.size() and every at in 0..fork - 1 { is_behind[listed[at]] }
 
@@ -118,12 +117,8 @@ fn Listing.shortest(self, branch: Branch) -> List<Size>? {
 
   gates = Gates { ..@gates, is_barred }
   rest = try search.shortest_path(@dag, gates, branch.tips, @dag.only(@end))
-  prove @gates.allows(rest)
-  prove every at in 1..rest.size { not prefix.has(rest[at]) }
   prove every tip in branch.tips {
     if tip.can_begin(rest) { is_allowed_from(@dag, @gates, @start, prefix + rest) }
-  } by {
-    joins_up(@dag, @gates, @start, prefix, tip, rest)
   }
 
   prefix + rest

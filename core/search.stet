@@ -3,7 +3,7 @@
 part proofs/search
 
 import ./dag { Dag }
-import ./gates { Gates, Tip, allows_open_paths }
+import ./gates { Gates, Tip }
 import ./rule { are_disjoint, connects, is_in, is_open, is_path }
 
 // Returns a shortest path from `left` to `right` that's open while `fixed` is held fixed.
@@ -15,9 +15,7 @@ pub fn open_path(dag: Dag, left: [Bool], right: [Bool], fixed: [Bool]) -> List<S
   }
 
   gates = Gates.given(dag, fixed)
-  prove every path: List<Size> { gates.matches_rule(dag, fixed, path) } by {
-    allows_open_paths(dag, gates, fixed, path)
-  }
+  prove every path: List<Size> { gates.matches_rule(dag, fixed, path) }
 
   shortest_path(dag, gates, tips_of(left), right)
 }
@@ -38,10 +36,6 @@ pub fn separated(dag: Dag, left: [Bool], fixed: [Bool]) -> List<Bool> {
     }
   } by {
     follows_path(search, dag, gates, path, path.size - 1)
-  }
-
-  prove every path: List<Size> { gates.matches_rule(dag, fixed, path) } by {
-    allows_open_paths(dag, gates, fixed, path)
   }
 
   List.filled_by(dag.size(), node => not fixed[node] and search.latest[node] is none)
@@ -91,11 +85,6 @@ fn tips_of(set: [Bool]) -> List<Tip> {
 
   var tips = List<Tip>()
   for node, is_member in set {
-    invariant every tip in tips { is_in(set, tip.node) and not tip.is_falling }
-    invariant every other in 0..node {
-      if set[other] { tips.has(Tip { node: other }) }
-    }
-
     if is_member { tips.push(Tip { node }) }
   }
 
@@ -121,7 +110,6 @@ fn Search.run(dag: Dag, gates: Gates, starts: [Tip]) -> Search {
 
   var search = Search { visits: [], latest: List.filled(dag.size(), none) }
   for done, tip in starts {
-    invariant search.latest.size == dag.size() and search.is_sound(dag, gates, starts)
     invariant every start in starts[..done] { search.covers(start) }
 
     search.offer(Visit { tip, previous: none })
@@ -129,16 +117,12 @@ fn Search.run(dag: Dag, gates: Gates, starts: [Tip]) -> Search {
 
   var at: Size = 0
   while at < search.visits.size {
-    invariant search.latest.size == dag.size() and search.is_sound(dag, gates, starts)
-    invariant every start in starts { search.covers(start) }
     invariant at <= search.visits.size and search.has_explored(dag, gates, at)
 
     tip = search.visits[at].tip
     neighbors = dag.neighbors(tip.node)
     for done, neighbor in neighbors {
       invariant search.latest.size == dag.size() and search.is_sound(dag, gates, starts)
-      invariant every start in starts { search.covers(start) }
-      invariant at < search.visits.size and search.visits[at].tip == tip
       invariant search.has_explored(dag, gates, at)
       invariant every i in 0..done {
         if gates.step(tip, neighbors[i]) is some(next) { search.covers(next) }
@@ -185,7 +169,6 @@ fn Search.route_to(self, last: Size) -> List<Size> {
   var at = last, backward: List<Size> = [last]
   while @visits[at].previous is some(previous) {
     invariant backward.size >= 1 and backward[0] == last and backward[backward.size - 1] == at
-    invariant every position in backward { position < @visits.size }
     invariant every i in 1..backward.size { @visits[backward[i - 1]].previous == backward[i] }
 
     at = previous

@@ -1,25 +1,5 @@
 part of dag
 
-pub proof fn leads_into_by_child(dag: Dag, node: Int, set: [Bool]) {
-  require set.size == dag.size(), 0 <= node < dag.size()
-  claim dag.leads_into(node, set)
-    == (set[node]
-      or any child in 0..dag.size() { dag.has_arrow(node, child) and dag.leads_into(child, set) })
-
-  prove dag.leads(node, node)
-  prove every member in 0..set.size {
-    if set[member] and dag.leads(node, member) and member != node {
-      any child in 0..dag.size() { dag.has_arrow(node, child) and dag.leads_into(child, set) }
-    }
-  }
-
-  prove every child in 0..dag.size() {
-    every member in 0..set.size {
-      if dag.has_arrow(node, child) and dag.leads(child, member) { dag.leads(node, member) }
-    }
-  }
-}
-
 proof fn leads_by_parent(dag: Dag, source: Int, node: Int) {
   require 0 <= source < dag.size(), 0 <= node < dag.size()
   decreases dag.size() - source
@@ -27,7 +7,6 @@ proof fn leads_by_parent(dag: Dag, source: Int, node: Int) {
     == (source == node
       or any parent in 0..dag.size() { dag.leads(source, parent) and dag.has_arrow(parent, node) })
 
-  prove dag.leads(source, source) and dag.leads(node, node)
   prove every child in 0..dag.size() {
     if dag.has_arrow(source, child) {
       dag.leads(child, node)

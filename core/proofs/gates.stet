@@ -57,11 +57,6 @@ pub spec fn Gates.matches_rule(self, dag: Dag, fixed: [Bool], path: [Size]) -> B
   }
 }
 
-pub proof fn allows_open_paths(dag: Dag, gates: Gates, fixed: [Bool], path: [Size]) {
-  require gates.suits(dag), gates.opens_for(dag, fixed), gates.is_shut == fixed
-  claim gates.matches_rule(dag, fixed, path)
-}
-
 // These are the gates that `Gates.behind` returns.
 pub spec fn Gates.are_behind(self, dag: Dag, cause: Int, fixed: [Bool]) -> Bool {
   @suits(dag)

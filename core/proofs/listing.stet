@@ -34,14 +34,3 @@ spec fn Branch.has(self, dag: Dag, gates: Gates, start: Int, path: [Size]) -> Bo
     and @fork <= path.size
     and path[..@fork] == @trunk[..@fork]
 }
-
-proof fn joins_up(dag: Dag, gates: Gates, start: Int, prefix: [Size], tip: Tip, rest: [Size]) {
-  require can_follow(dag, gates, start, prefix, tip), tip.can_begin(rest)
-  require is_path(dag, rest),
-    gates.allows(rest),
-    every at in 1..rest.size { not prefix.has(rest[at]) }
-  claim is_allowed_from(dag, gates, start, prefix + rest)
-
-  prove is_path(dag, prefix + rest)
-  prove gates.allows(prefix + rest)
-}

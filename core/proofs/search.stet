@@ -64,12 +64,7 @@ proof fn follows_path(search: Search, dag: Dag, gates: Gates, path: [Size], at: 
   decreases at
   claim search.covers(gates.tip_at(path, at))
 
-  if at > 0 {
-    follows_path(search, dag, gates, path, at - 1)
-    if search.latest[path[at - 1]] is some(before) {
-      prove gates.step(search.visits[before].tip, path[at]) == gates.tip_at(path, at)
-    }
-  }
+  if at > 0 { follows_path(search, dag, gates, path, at - 1) }
 }
 
 // Along a route, positions only grow, and a path that's falling goes on falling.
@@ -111,16 +106,9 @@ proof fn route_is_allowed(
   claim is_path(dag, path) and gates.allows(path)
   claim any start in starts { start.can_begin(path) }
 
-  prove every i in 1..path.size {
-    dag.joins(path[i - 1], path[i])
-      and gates.step(search.visits[route[i - 1]].tip, path[i]) == search.visits[route[i]].tip
-  }
-
   prove every later in 0..path.size {
     every earlier in 0..later { path[earlier] != path[later] }
   } by {
     route_is_ordered(search, dag, gates, starts, route, earlier, later)
   }
-
-  prove search.visits[route[0]].tip.can_begin(path)
 }

@@ -29,7 +29,7 @@ proof fn ancestors_are_relevant(dag: Dag, scope: Scope, parent: Int, child: Int)
   require dag.leads(parent, child) or dag.has_arrow(parent, child)
   claim scope.is_relevant[parent]
 
-  if dag.has_arrow(parent, child) { prove dag.leads(child, child) and dag.leads(parent, child) }
+  // The child leads to one or the other.
   leads_on(dag, parent, child, scope.cause)
   leads_on(dag, parent, child, scope.effect)
 }
@@ -52,21 +52,15 @@ proof fn stays_on_its_side(
     at > 0 and path[at - 1] < path[at]
   }
 
-  prove dag.leads(scope.cause, scope.cause)
-
   if at > 0 {
     stays_on_its_side(dag, scope, cut, side, path, at - 1)
     before = path[at - 1]
     here = path[at]
     parent = min(before, here)
     child = max(before, here)
-    prove dag.has_arrow(parent, child) and parent != scope.cause
-    prove not is_in(cut, parent)
     if scope.is_relevant[child] { ancestors_are_relevant(dag, scope, parent, child) }
     prove every member in 0..cut.size {
       if cut[member] and dag.leads(before, member) { scope.is_relevant[before] }
-    } by {
-      ancestors_are_relevant(dag, scope, before, member)
     }
   }
 }
@@ -75,7 +69,6 @@ proof fn separating_blocks(dag: Dag, scope: Scope, cut: [Bool], side: [Bool]) {
   require scope.is_for(dag), scope.has_within(cut), scope.separates(dag, cut, side)
   claim blocks_back_doors(dag, scope.cause, scope.effect, cut)
 
-  prove dag.leads(scope.effect, scope.effect)
   prove every path: List<Size> {
     if is_open_back_door(dag, path, scope.cause, scope.effect, cut) {
       side[scope.effect] == side[scope.cause]
@@ -131,10 +124,7 @@ proof fn keeps_falling(dag: Dag, gates: Gates, path: [Size], earlier: Int, later
   decreases later
   claim gates.tip_at(path, later).is_falling
 
-  if earlier < later {
-    keeps_falling(dag, gates, path, earlier, later - 1)
-    prove dag.has_arrow(path[later - 1], path[later])
-  }
+  if earlier < later { keeps_falling(dag, gates, path, earlier, later - 1) }
 }
 
 // A path can take one more step. If it has been to that node already, it's cut short there instead.
@@ -172,8 +162,6 @@ proof fn reaches_next(dag: Dag, gates: Gates, cause: Int, node: Int, next: Size)
   } by {
     path_goes_on(dag, gates, path, cause, node, next)
   }
-
-  prove reaches(dag, gates, cause, next, may_fall)
 }
 
 // A path climbs from the cause to any of its ancestors that has no fixed descendant.
@@ -186,7 +174,6 @@ proof fn climbs(dag: Dag, gates: Gates, cause: Size, fixed: [Bool], node: Size) 
   if node == cause {
     arriving_reaches(dag, gates, [cause], cause, cause, false)
   } else {
-    prove dag.leads(node, node) and not fixed[node]
     prove every child in 0..dag.size() {
       if dag.has_arrow(node, child) and dag.leads(child, cause) {
         reaches(dag, gates, cause, node, false)
@@ -239,8 +226,6 @@ proof fn blocking_separates(dag: Dag, scope: Scope, fixed: [Bool]) {
     every child in 0..dag.size() {
       if dag.has_arrow(node, child) and dag.leads_into(child, fixed) { dag.leads_into(node, fixed) }
     }
-  } by {
-    leads_into_by_child(dag, node, fixed)
   }
 
   prove gates.are_behind(dag, cause, fixed)
@@ -265,6 +250,7 @@ proof fn blocking_separates(dag: Dag, scope: Scope, fixed: [Bool]) {
     if side[parent] { reaches_next(dag, gates, cause, parent, child) }
     if side[child] {
       if gates.is_opened[child] {
+        // No path is falling at an opened node.
         prove reaches(dag, gates, cause, child, false)
       } else if dag.leads(child, cause) {
         climbs(dag, gates, cause, fixed, child)
@@ -275,8 +261,6 @@ proof fn blocking_separates(dag: Dag, scope: Scope, fixed: [Bool]) {
       reaches_next(dag, gates, cause, child, parent)
     }
   }
-
-  prove scope.separates(dag, fixed, side)
 }
 
 // A set that blocks every back door still does if it loses irrelevant nodes, or gains relevant
@@ -294,13 +278,6 @@ pub proof fn wider_blocks(dag: Dag, scope: Scope, fixed: [Bool], wider: [Bool]) 
   claim blocks_back_doors(dag, scope.cause, scope.effect, wider)
 
   blocking_separates(dag, scope, fixed)
-  prove every parent in 0..dag.size() {
-    every child in 0..dag.size() {
-      if dag.has_arrow(parent, child) and scope.is_relevant[child] { scope.is_relevant[parent] }
-    }
-  } by {
-    ancestors_are_relevant(dag, scope, parent, child)
-  }
 
   prove every side: List<Bool> {
     if scope.separates(dag, fixed, side) {
@@ -351,12 +328,11 @@ proof fn is_needed(
   require any child in 0..dag.size() { scope.crosses(dag, cause_region, dropped, child) }
   claim not blocks_back_doors(dag, scope.cause, scope.effect, smaller)
 
+  // The dropped node is on the same side as each region.
   prove every side: List<Bool> {
-    if scope.respects(dag, smaller, side) { side[scope.cause] == side[scope.effect] }
-  } by {
-    prove scope.respects(dag, cut, side) and scope.respects(dag, near_effect, side)
-    prove side[dropped] == side[scope.effect]
-    prove side[dropped] == side[scope.cause]
+    if scope.respects(dag, smaller, side) {
+      side[scope.cause] == side[dropped] and side[dropped] == side[scope.effect]
+    }
   }
 
   if blocks_back_doors(dag, scope.cause, scope.effect, smaller) {
