@@ -204,8 +204,8 @@ pub type Adjustment =
   | impossible(Obstacle)
 
 // `given` has every measured ancestor of the cause or the effect that could be adjusted for, and
-// `path` enters the cause from behind and is open even so. Any set that blocks it leaves another
-// open.
+// `path` enters the cause from behind and is open even so. Any other choice of such variables
+// leaves some path open too.
 pub data Obstacle { given: List<Text>, path: OpenPath }
 
 // Finds measured variables that block every path into `cause` from behind, and that it doesn't

@@ -3,8 +3,7 @@
 // Only the arrows that lead on to the cause or the effect matter, and not those that start at the
 // cause. A set of those arrows' nodes blocks every back door exactly when cutting the arrows that
 // start at its members leaves the cause and the effect in separate regions, whichever way the
-// remaining arrows point. See Darwiche, "Modeling and Reasoning with Bayesian Networks", section
-// 4.5.
+// remaining arrows point. See Darwiche, "Modeling and Reasoning with Bayesian Networks".
 
 part proofs/sides
 
