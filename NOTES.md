@@ -15,3 +15,18 @@
 5. No member can be dropped from a suggested adjustment.
 6. I'm only told that no adjustment exists if none does.
 7. A loop of arrows, or a name that the diagram doesn't have, is refused and never guessed at.
+
+## Other rules
+- Names are compared exactly, so `age` and `Age` are two variables. Lists of names come back sorted by
+  their bytes.
+- An arrow that's drawn twice counts once, and so does a name that's repeated in one list.
+- A name that's listed as unmeasured has to appear elsewhere in the diagram, so that a misspelling
+  can't leave the real variable measured.
+- A quoted name can't be empty, or hold a double quote or a line break. `Diagram.new` takes any name.
+- If either side of a question is empty, the verdict is independent.
+- Being unmeasured only keeps a variable out of adjustment sets. It can still be given in any other
+  question, and can be the cause or the effect.
+- An adjustment is for the total effect of one cause on one effect.
+- A proposed set's flaws are reported one at a time: an affected member first, then an open path, and
+  then an unmeasured member.
+- Among minimal sets, the suggestion leans toward variables that are nearer the effect.
