@@ -74,9 +74,11 @@ pub fn small_models() -> List<Model> {
   subsets(forward_pairs(names)).map(arrows => Model { names, arrows })
 }
 
+const plain_names: List<Text> = List.filled_by(9, n => "v{n}")
+
 // Returns a diagram of up to nine variables, whose names and arrows are in no particular order.
-pub fn random_model(edit rng: random.Rng) -> Model {
-  var names = List.filled_by(2 + rng.below(8), n => "v{n}")
+pub fn random_model(edit rng: random.Rng, choices: [Text] = plain_names) -> Model {
+  var names = copy choices[..2 + rng.below(8)]
   rng.shuffle(edit names)
   density = 15 + rng.below(40)
   var arrows = forward_pairs(names).filter(_ => rng.below(100) < density)
