@@ -43,6 +43,16 @@ pub spec fn connects(dag: Dag, path: [Size], left: [Bool], right: [Bool], fixed:
     and is_open(dag, path, fixed)
 }
 
+// Whether an open path goes from one of `left` to this node.
+pub spec fn is_reached(dag: Dag, left: [Bool], node: Int, fixed: [Bool]) -> Bool {
+  any path: List<Size> {
+    is_path(dag, path)
+      and is_in(left, path[0])
+      and path[path.size - 1] == node
+      and is_open(dag, path, fixed)
+  }
+}
+
 // An open path that enters the cause from behind.
 pub spec fn is_open_back_door(
   dag: Dag,

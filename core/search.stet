@@ -4,7 +4,7 @@ part proofs/search
 
 import ./dag { Dag }
 import ./gates { Gates, Tip }
-import ./rule { are_disjoint, connects, is_in, is_open, is_path }
+import ./rule { are_disjoint, connects, is_in, is_open, is_path, is_reached }
 
 // Returns a shortest path from `left` to `right` that's open while `fixed` is held fixed.
 pub fn open_path(dag: Dag, left: [Bool], right: [Bool], fixed: [Bool]) -> List<Size>? {
@@ -20,22 +20,36 @@ pub fn open_path(dag: Dag, left: [Bool], right: [Bool], fixed: [Bool]) -> List<S
   shortest_path(dag, gates, tips_of(left), right)
 }
 
-// Returns the nodes that aren't fixed, and that no open path from `left` reaches.
+// Returns all the nodes that aren't fixed, and that no open path from `left` reaches.
 pub fn separated(dag: Dag, left: [Bool], fixed: [Bool]) -> List<Bool> {
   require left.size == dag.size(), fixed.size == dag.size()
   claim result.size == dag.size()
+  claim are_disjoint(result, fixed)
   claim if are_disjoint(left, fixed) {
     every path: List<Size> { not connects(dag, path, left, result, fixed) }
   }
 
+  claim every node in 0..dag.size() {
+    result[node] or fixed[node] or is_reached(dag, left, node, fixed)
+  }
+
   gates = Gates.given(dag, fixed)
-  search = Search.run(dag, gates, tips_of(left))
+  starts = tips_of(left)
+  search = Search.run(dag, gates, starts)
   prove every path: List<Size> {
     if is_path(dag, path) and gates.allows(path) and is_in(left, path[0]) {
       search.covers(gates.tip_at(path, path.size - 1))
     }
   } by {
     follows_path(search, dag, gates, path, path.size - 1)
+  }
+
+  prove every node in 0..dag.size() {
+    if search.latest[node] is not none { is_reached(dag, left, node, fixed) }
+  } by {
+    if search.latest[node] is some(at) {
+      visit_is_reached(search, dag, gates, starts, left, fixed, at)
+    }
   }
 
   List.filled_by(dag.size(), node => not fixed[node] and search.latest[node] is none)

@@ -112,3 +112,37 @@ proof fn route_is_allowed(
     route_is_ordered(search, dag, gates, starts, route, earlier, later)
   }
 }
+
+// The route that `route_to` would return.
+spec fn Search.route_of(self, last: Size) -> [Size] {
+  require last < @visits.size
+  decreases last
+  claim @is_route(result) and result[result.size - 1] == last
+
+  match @visits[last].previous {
+    none => [last]
+    some(previous) => @route_of(previous) + [last]
+  }
+}
+
+// A search only goes where an open path does.
+proof fn visit_is_reached(
+  search: Search,
+  dag: Dag,
+  gates: Gates,
+  starts: [Tip],
+  left: [Bool],
+  fixed: [Bool],
+  at: Size,
+) {
+  require gates.suits(dag), gates.opens_for(dag, fixed), gates.is_shut == fixed
+  require search.latest.size == dag.size(), search.is_sound(dag, gates, starts)
+  require at < search.visits.size, every start in starts { is_in(left, start.node) }
+  claim is_reached(dag, left, search.visits[at].tip.node, fixed)
+
+  route = search.route_of(at)
+  path = route.map(each => search.visits[each].tip.node)
+  route_is_allowed(search, dag, gates, starts, route, path)
+  pigeonhole_in_range(path, each => each, 0, dag.size())
+  prove gates.matches_rule(dag, fixed, path)
+}
