@@ -24,6 +24,14 @@ pub spec fn is_valid(dag: Dag, study: Study, set: [Bool]) -> Bool {
     and blocks_back_doors(dag, study.cause, study.effect, set)
 }
 
+// Whether a node is a measured ancestor of the cause or the effect that could be adjusted for.
+pub spec fn is_candidate(dag: Dag, study: Study, node: Int) -> Bool {
+  (dag.leads(node, study.cause) or dag.leads(node, study.effect))
+    and is_in(study.is_measured, node)
+    and node != study.effect
+    and not dag.leads(study.cause, node)
+}
+
 pub type Flaw = affected(Size) | leaves_open(List<Size>) | unmeasured(Size)
 
 // Returns what's wrong with adjusting for a set, or none if it's valid.
@@ -68,6 +76,11 @@ pub fn find_minimal(dag: Dag, study: Study) -> Finding {
 
   claim if result is :impossible(_, _) {
     every set: List<Bool> { not is_valid(dag, study, set) }
+  }
+
+  claim if result is :impossible(tried, _) {
+    tried.size == dag.size()
+      and every node in 0..dag.size() { tried[node] == is_candidate(dag, study, node) }
   }
 
   scope = Scope(dag, study.cause, study.effect)

@@ -36,6 +36,11 @@ test "if no set works, a path shows why" {
   expect find("y -> x") == "x <- y given []"
 }
 
+test "the set that was tried has the measured ancestors that the cause doesn't affect" {
+  diagram = "x <- u -> y; far -> near -> x; other -> y; x -> m -> y; u -> side; lone; unmeasured: u"
+  expect find(diagram) == "x <- u -> y given [far near other]"
+}
+
 test "a mediator is never suggested, even though it would block the back door" {
   expect find("x <- u -> m -> y; x -> m; unmeasured: u") == "x <- u -> m -> y given []"
 }
@@ -55,6 +60,13 @@ fn compare(model: Model) {
     }
     :impossible(obstacle) => {
       expect not subsets(others).any(set => model.is_adjustment(cause, effect, set))
+      candidates = others.filter(name => {
+        (model.affects(name, cause) or model.affects(name, effect))
+          and not model.unmeasured.has(name)
+          and not model.affects(cause, name)
+      })
+
+      expect obstacle.given == candidates.sorted()
       expect model.open_back_doors(cause, effect, obstacle.given).has(obstacle.path.variables)
       expect model.agrees_with(obstacle.path)
     }
