@@ -28,13 +28,18 @@ pub type Listing {
   claim @gates.suits(@dag) and @end < @dag.size()
   claim every queued in @queue.items() { queued.branch.is_allowed(@dag, @gates, @start) }
   claim if @latest is some((path, branch)) {
-    branch.is_allowed(@dag, @gates, @start) and branch.has(@dag, @gates, @start, path)
+    branch.is_allowed(@dag, @gates, @start)
+      and is_wanted(@dag, @gates, @start, @end, path)
+      and branch.has(path)
   }
 
 pub fn Listing.new(dag: Dag, take gates: Gates, start: Size, end: Size) -> Listing {
   require start < dag.size(), end < dag.size()
   proved require gates.suits(dag)
   claim result.has_terms(dag, old gates, start, end)
+  claim every path: List<Size> {
+    if is_wanted(dag, old gates, start, end, path) { result.times_to_come(path) == 1 }
+  }
 
   var listing = Listing { dag, gates, start, end }
   listing.enqueue(Branch { trunk: Frozen.of(List<Size>()), fork: 0, tips: [Tip { node: start }] })
@@ -43,8 +48,14 @@ pub fn Listing.new(dag: Dag, take gates: Gates, start: Size, end: Size) -> Listi
 
 pub fn Listing.next(edit self) -> List<Size>? {
   claim @has_terms(old @dag, old @gates, old @start, old @end)
-  claim if result is some(path) {
-    is_allowed_from(@dag, @gates, @start, path) and path[path.size - 1] == @end
+  claim if result is some(path) { is_wanted(@dag, @gates, @start, @end, path) }
+
+  // The path that's returned is used up, and no other. There's none only when all are used up.
+  claim every path: List<Size> {
+    if is_wanted(@dag, @gates, @start, @end, path) {
+      @times_to_come(path) == (old self).times_to_come(path) - Int(result == some(path))
+        and if result is none { @times_to_come(path) == 0 }
+    }
   }
 
   claim if result is some(path) {
@@ -63,13 +74,29 @@ pub fn Listing.next(edit self) -> List<Size>? {
 }
 
 fn Listing.divide(edit self, branch: Branch, listed: Frozen<List<Size>>) {
-  proved require branch.is_allowed(@dag, @gates, @start), branch.has(@dag, @gates, @start, listed)
-  claim @has_terms(old @dag, old @gates, old @start, old @end)
+  proved require branch.is_allowed(@dag, @gates, @start), branch.has(listed)
+  proved require is_wanted(@dag, @gates, @start, @end, listed)
+  claim @has_terms(old @dag, old @gates, old @start, old @end) and @latest == old @latest
+  claim every path: List<Size> {
+    if is_wanted(@dag, @gates, @start, @end, path) {
+      @times_queued(path)
+        == (old self).times_queued(path) + Int(branch.has(path) and path != listed)
+    }
+  }
 
   var is_behind = List.filled(@dag.size(), false), tip = Tip { node: listed[0] }
   for fork in 1..listed.size {
+    invariant @has_terms(old @dag, old @gates, old @start, old @end) and @latest == old @latest
     invariant tip == @gates.tip_at(listed, fork - 1)
-    invariant is_behind.size == @dag.size() and every at in 0..fork - 1 { is_behind[listed[at]] }
+    invariant is_behind.size == @dag.size()
+    invariant every node in 0..@dag.size() { is_behind[node] == listed[..fork - 1].has(node) }
+    invariant every path: List<Size> {
+      if is_wanted(@dag, @gates, @start, @end, path) {
+        @times_queued(path)
+          == (old self).times_queued(path)
+            + Int(branch.has(path) and not begin_alike(path, listed, fork))
+      }
+    }
 
     is_behind[tip.node] = true
     if fork >= branch.fork {
@@ -81,6 +108,15 @@ fn Listing.divide(edit self, branch: Branch, listed: Frozen<List<Size>>) {
 
       tips = steps.filter(step => not is_behind[step.node] and step.node != listed[fork])
       prove every step in tips { can_follow(@dag, @gates, @start, listed[..fork], step) }
+      prove every path: List<Size> {
+        if is_wanted(@dag, @gates, @start, @end, path) {
+          Branch { trunk: listed, fork, tips }.has(path)
+            == (branch.has(path) and leaves_at(path, listed, fork))
+        }
+      } by {
+        leaves_by_a_tip(@dag, @gates, @start, @end, branch, listed, fork, steps, tips, path)
+      }
+
       if not tips.is_empty() { @enqueue(Branch { trunk: listed, fork, tips }) }
     }
 
@@ -92,7 +128,12 @@ fn Listing.divide(edit self, branch: Branch, listed: Frozen<List<Size>>) {
 // quadratic in a path's length.
 fn Listing.enqueue(edit self, take branch: Branch) {
   proved require branch.is_allowed(@dag, @gates, @start)
-  claim @has_terms(old @dag, old @gates, old @start, old @end)
+  claim @has_terms(old @dag, old @gates, old @start, old @end) and @latest == old @latest
+  claim every path: List<Size> {
+    if is_wanted(@dag, @gates, @start, @end, path) {
+      @times_queued(path) == (old self).times_queued(path) + Int(branch.has(path))
+    }
+  }
 
   path = @shortest(branch) else return
   @queue.push(Queued { branch, shortest_size: path.size }, is_shorter)
@@ -101,21 +142,33 @@ fn Listing.enqueue(edit self, take branch: Branch) {
 fn Listing.shortest(self, branch: Branch) -> List<Size>? {
   proved require branch.is_allowed(@dag, @gates, @start)
   claim if result is some(path) {
-    branch.has(@dag, @gates, @start, path) and path[path.size - 1] == @end
+    is_wanted(@dag, @gates, @start, @end, path) and branch.has(path)
+  }
+
+  claim if result is none {
+    every path: List<Size> {
+      not (is_wanted(@dag, @gates, @start, @end, path) and branch.has(path))
+    }
   }
 
   prefix = branch.trunk[..branch.fork]
   var is_barred = copy @gates.is_barred
   for done, node in prefix {
-    invariant is_barred.size == @dag.size() and every at in 0..done { is_barred[prefix[at]] }
+    invariant is_barred.size == @dag.size()
     invariant every other in 0..@dag.size() {
-      if @gates.is_barred[other] { is_barred[other] }
+      is_barred[other] == (@gates.is_barred[other] or prefix[..done].has(other))
     }
 
     is_barred[node] = true
   }
 
   gates = Gates { ..@gates, is_barred }
+  prove every path: List<Size> {
+    if is_wanted(@dag, @gates, @start, @end, path) and branch.has(path) {
+      any tip in branch.tips { is_way_on(@dag, gates, tip, @end, path[branch.fork..]) }
+    }
+  }
+
   rest = try search.shortest_path(@dag, gates, branch.tips, @dag.only(@end))
   prove every tip in branch.tips {
     if tip.can_begin(rest) { is_allowed_from(@dag, @gates, @start, prefix + rest) }

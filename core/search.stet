@@ -41,7 +41,7 @@ pub fn separated(dag: Dag, left: [Bool], fixed: [Bool]) -> List<Bool> {
       search.covers(gates.tip_at(path, path.size - 1))
     }
   } by {
-    follows_path(search, dag, gates, path, path.size - 1)
+    follows_path(search, dag, gates, Tip { node: path[0] }, path, path.size - 1)
   }
 
   prove every node in 0..dag.size() {
@@ -68,19 +68,23 @@ pub fn shortest_path(dag: Dag, gates: Gates, starts: [Tip], goals: [Bool]) -> Li
 
   claim if result is none {
     every path: List<Size> {
-      if is_path(dag, path) and gates.allows(path) and starts.has(Tip { node: path[0] }) {
-        not is_in(goals, path[path.size - 1])
+      every start in starts {
+        if is_path(dag, path) and gates.allows(path) and start.can_begin(path) {
+          not is_in(goals, path[path.size - 1])
+        }
       }
     }
   }
 
   search = Search.run(dag, gates, starts)
   prove every path: List<Size> {
-    if is_path(dag, path) and gates.allows(path) and starts.has(Tip { node: path[0] }) {
-      search.covers(gates.tip_at(path, path.size - 1))
+    every start in starts {
+      if is_path(dag, path) and gates.allows(path) and start.can_begin(path) {
+        search.latest[path[path.size - 1]] is not none
+      }
     }
   } by {
-    follows_path(search, dag, gates, path, path.size - 1)
+    follows_path(search, dag, gates, start, path, path.size - 1)
   }
 
   last = try search.visits.find_where(visit => goals[visit.tip.node])

@@ -56,15 +56,15 @@ spec fn Search.is_route(self, route: [Size]) -> Bool {
 }
 
 // A finished search has been everywhere that an allowed path goes.
-proof fn follows_path(search: Search, dag: Dag, gates: Gates, path: [Size], at: Int) {
+proof fn follows_path(search: Search, dag: Dag, gates: Gates, start: Tip, path: [Size], at: Int) {
   require gates.suits(dag), search.latest.size == dag.size()
   require search.has_explored(dag, gates, search.visits.size)
   require is_path(dag, path), gates.allows(path), 0 <= at < path.size
-  require search.covers(Tip { node: path[0] })
+  require search.covers(start), start.can_begin(path)
   decreases at
-  claim search.covers(gates.tip_at(path, at))
+  claim search.covers(if at == 0 { start } else { gates.tip_at(path, at) })
 
-  if at > 0 { follows_path(search, dag, gates, path, at - 1) }
+  if at > 0 { follows_path(search, dag, gates, start, path, at - 1) }
 }
 
 // Along a route, positions only grow, and a path that's falling goes on falling.
