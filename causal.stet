@@ -3,6 +3,8 @@
 
 pub module
 
+must terminate
+
 import graph
 import ./core/adjustment { Study }
 import ./core/dag { Dag }

@@ -88,19 +88,21 @@ fn region(dag: Dag, scope: Scope, cut: [Bool], start: Size) -> List<Bool> {
   claim scope.respects(dag, cut, result) and result[start]
   claim scope.holds_together(dag, cut, start, result)
 
-  var is_inside = dag.only(start), found: List<Size> = [start], at: Size = 0
-  while at < found.size {
+  var is_inside = dag.only(start), found: List<Size> = [start]
+  for at in 0..dag.size() {
     invariant is_inside.size == dag.size() and is_inside[start] and at <= found.size
     invariant lists(found, is_inside)
+    invariant is_inside.count(flag => not flag) + found.size == dag.size()
     invariant every i in 0..at {
       every other in 0..dag.size() {
         if dag.joins(found[i], other) and scope.links(cut, found[i], other) { is_inside[other] }
       }
     }
 
-    node = found[at]
+    node = found.get(at) else break
     neighbors = dag.neighbors(node)
     for done, other in neighbors {
+      invariant is_inside.count(flag => not flag) + found.size == dag.size()
       invariant every i in 0..at {
         every next in 0..dag.size() {
           if dag.joins(found[i], next) and scope.links(cut, found[i], next) { is_inside[next] }
@@ -116,8 +118,6 @@ fn region(dag: Dag, scope: Scope, cut: [Bool], start: Size) -> List<Bool> {
         found.push(other)
       }
     }
-
-    at += 1
   }
 
   is_inside

@@ -23,6 +23,8 @@ const byte_order_mark = "\u{feff}"
 pub fn parse(text: Str) -> Drawing fails ParseError {
   var drawing = Drawing {}, scanner = scan.new(text.trim_prefix(byte_order_mark))
   while not scanner.is_at_end() {
+    decreases scanner.remaining()
+
     if eat(edit scanner, "#") {
       _ = scanner.eat_until_one_of(line_end)
     } else if is_at_statement_end(scanner) {
@@ -36,6 +38,8 @@ pub fn parse(text: Str) -> Drawing fails ParseError {
 }
 
 fn read_statement(edit scanner: Scanner, edit drawing: Drawing) fails ParseError {
+  claim if succeeds { scanner.remaining() < old scanner.remaining() }
+
   var name = read_name(edit scanner)
   if name == "unmeasured" and eat(edit scanner, ":") {
     return read_unmeasured(edit scanner, edit drawing)
@@ -62,12 +66,17 @@ fn read_statement(edit scanner: Scanner, edit drawing: Drawing) fails ParseError
 }
 
 fn read_unmeasured(edit scanner: Scanner, edit drawing: Drawing) fails ParseError {
+  claim scanner.remaining() <= old scanner.remaining()
+
   drawing.unmeasured.push(read_name(edit scanner))
   while eat(edit scanner, ",") { drawing.unmeasured.push(read_name(edit scanner)) }
   if not is_at_statement_end(scanner) { fail scanner.error("expected a comma") }
 }
 
 fn read_name(edit scanner: Scanner) -> Text fails ParseError {
+  claim scanner.remaining() <= old scanner.remaining()
+  claim if succeeds { scanner.remaining() < old scanner.remaining() }
+
   is_quoted = eat(edit scanner, "\"")
   name = if is_quoted {
     scanner.eat_until_one_of(quote_or_line_end)
@@ -89,6 +98,8 @@ fn is_name_char(c: Char) -> Bool {
 
 // Skips any blanks, and then `token` if it comes next. It never goes on to another line.
 fn eat(edit scanner: Scanner, token: Str) -> Bool {
+  claim scanner.remaining() <= old scanner.remaining() - if result { token.size } else { 0 }
+
   scanner.skip_while(blank)
   scanner.eat(token)
 }

@@ -133,11 +133,11 @@ fn Search.run(dag: Dag, gates: Gates, starts: [Tip]) -> Search {
     search.offer(Visit { tip, previous: none })
   }
 
-  var at: Size = 0
-  while at < search.visits.size {
+  // Each node is visited at most twice.
+  for at in 0..2 * dag.size() {
     invariant at <= search.visits.size and search.has_explored(dag, gates, at)
 
-    tip = search.visits[at].tip
+    tip = search.visits.get(at)?.tip else break
     neighbors = dag.neighbors(tip.node)
     for done, neighbor in neighbors {
       invariant search.latest.size == dag.size() and search.is_sound(dag, gates, starts)
@@ -148,10 +148,9 @@ fn Search.run(dag: Dag, gates: Gates, starts: [Tip]) -> Search {
 
       if gates.step(tip, neighbor) is some(next) { search.offer(Visit { tip: next, previous: at }) }
     }
-
-    at += 1
   }
 
+  proof visits_are_few(search)
   search
 }
 
@@ -184,12 +183,14 @@ fn Search.route_to(self, last: Size) -> List<Size> {
   require last < @visits.size
   claim @is_route(result) and result[result.size - 1] == last
 
+  // Each step back is to an earlier visit.
   var at = last, backward: List<Size> = [last]
-  while @visits[at].previous is some(previous) {
+  for steps in 0..last {
+    invariant at <= last - steps
     invariant backward.size >= 1 and backward[0] == last and backward[backward.size - 1] == at
     invariant every i in 1..backward.size { @visits[backward[i - 1]].previous == backward[i] }
 
-    at = previous
+    at = @visits[at].previous else break
     backward.push(at)
   }
 

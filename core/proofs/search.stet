@@ -146,3 +146,15 @@ proof fn visit_is_reached(
   pigeonhole_in_range(path, each => each, 0, dag.size())
   prove gates.matches_rule(dag, fixed, path)
 }
+
+// No node is visited more than twice.
+proof fn visits_are_few(search: Search) {
+  claim search.visits.size <= 2 * search.latest.size
+
+  pigeonhole_in_range(
+    search.visits,
+    visit => 2 * visit.tip.node + Int(visit.tip.is_falling),
+    0,
+    2 * search.latest.size,
+  )
+}
