@@ -5,12 +5,12 @@ pub module
 
 must terminate
 
-import graph
 import ./core/adjustment { Study }
 import ./core/dag { Dag }
 import ./core/gates { Gates }
 import ./core/listing { Listing }
 import ./core/notation
+import ./core/order
 import ./core/search
 
 // Why a diagram or a question was refused.
@@ -41,9 +41,8 @@ pub type Diagram { dag: Dag, names: List<Text>, nodes: Map<Text, Size>, is_measu
 // any others in `variables`. They all count as measured, apart from those in `unmeasured`.
 pub fn Diagram.new(arrows: [(Text, Text)], unmeasured: [Str] = [], variables: [Str] = []) -> Diagram
     fails Problem {
-  names = causes_first(arrows, variables)
-  var nodes = Map<Text, Size>()
-  for node, name in names { nodes[name] = node }
+  names = order.causes_first(arrows, variables) catch found { fail :cycle(found.names) }
+  nodes = order.index_of(names)
 
   var dag = Dag.new(names.size)
   for (cause, effect) in Set.of(arrows.map(((cause, effect)) => (nodes[cause], nodes[effect]))) {
@@ -69,22 +68,6 @@ pub fn Diagram.parse(text: Str) -> Diagram fails Problem {
   }
 
   Diagram.new(drawing.arrows, drawing.unmeasured, drawing.variables)
-}
-
-// Returns each name once, with every cause before its effects.
-fn causes_first(arrows: [(Text, Text)], variables: [Str]) -> List<Text> fails Problem {
-  var names = Set<Text>()
-  for name in variables { names.add(name) }
-  for (cause, effect) in arrows {
-    names.add(cause)
-    names.add(effect)
-  }
-
-  dependencies = arrows.map(((cause, effect)) => (effect, cause))
-  match graph.dependency_order(names.keys(), dependencies) {
-    :sorted(order) => order
-    :cycle(effects_first) => fail :cycle(effects_first.reversed())
-  }
 }
 
 // Returns the names of all the variables, sorted.

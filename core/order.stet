@@ -1,0 +1,139 @@
+// Puts a diagram's names in an order in which every cause comes before its effects.
+
+import graph { Graph }
+
+// Each of these variables causes the next, and the last causes the first.
+pub data Loop { names: List<Text> }
+
+pub spec fn is_loop(arrows: [(Text, Text)], names: [Text]) -> Bool {
+  names.size >= 1
+    and arrows.has((names[names.size - 1], names[0]))
+    and every at in 1..names.size { arrows.has((names[at - 1], names[at])) }
+}
+
+pub spec fn is_named(arrows: [(Text, Text)], variables: [Str], name: Text) -> Bool {
+  (any variable in variables { variable == name })
+    or any arrow in arrows { arrow.0 == name or arrow.1 == name }
+}
+
+pub spec fn comes_before(names: [Text], first: Text, second: Text) -> Bool {
+  any later in 0..names.size {
+    names[later] == second and any earlier in 0..later { names[earlier] == first }
+  }
+}
+
+// The map says where each name is in the list, and has no others.
+pub spec fn is_index(positions: Map<Text, Size>, names: [Text]) -> Bool {
+  (every at, name in names { positions.get(name) is some(found) and found == at })
+    and every name, at in positions { at < names.size and names[at] == name }
+}
+
+pub fn index_of(names: [Text]) -> Map<Text, Size> {
+  proved require names.all_distinct(name => name)
+  claim is_index(result, names)
+
+  var positions = Map<Text, Size>()
+  for at, name in names {
+    invariant is_index(positions, names[..at])
+
+    positions[name] = at
+  }
+
+  positions
+}
+
+// Returns each name once, with every cause before its effects.
+pub fn causes_first(arrows: [(Text, Text)], variables: [Str]) -> List<Text> fails Loop {
+  claim if succeeds { result.all_distinct(name => name) }
+  claim if succeeds {
+    every name: Text { result.has(name) == is_named(arrows, variables, name) }
+  }
+
+  claim if succeeds {
+    every arrow in arrows { comes_before(result, arrow.0, arrow.1) }
+  }
+
+  claim if fails Loop { names } { is_loop(arrows, names) }
+
+  names = all_names(arrows, variables)
+  positions = index_of(names)
+  needs = arrows.map(((cause, effect)) => (Int(positions[effect]), Int(positions[cause])))
+  dependencies = Graph.from_edges(names.size, needs)
+    else panic("a diagram can have at most 2^30 variables and 2^30 arrows")
+  order = dependencies.reverse_toposort() catch cycle {
+    fail confirm_loop(arrows, names, cycle.nodes.reversed())
+      else panic("graph reports a real cycle")
+  }
+
+  sorted = order.map(at => names[at])
+  proof has_no_repeats(order)
+  prove every at in 0..order.size {
+    every need in needs {
+      if need.0 == order[at] {
+        any earlier in 0..at { order[earlier] == need.1 }
+      }
+    }
+  }
+
+  prove every i in 0..arrows.size { comes_before(sorted, arrows[i].0, arrows[i].1) } by {
+    prove needs.has(needs[i])
+    prove any at in 0..order.size { order[at] == needs[i].0 }
+  }
+
+  sorted
+}
+
+// Returns each name once, in the order that they first appear.
+fn all_names(arrows: [(Text, Text)], variables: [Str]) -> List<Text> {
+  claim result.all_distinct(name => name)
+  claim every name: Text { result.has(name) == is_named(arrows, variables, name) }
+
+  var names = Set<Text>()
+  for done, variable in variables {
+    invariant every name: Text {
+      names.has(name) == is_named(arrows[..0], variables[..done], name)
+    }
+
+    names.add(variable)
+  }
+
+  for done, (cause, effect) in arrows {
+    invariant every name: Text { names.has(name) == is_named(arrows[..done], variables, name) }
+
+    names.add(cause)
+    names.add(effect)
+  }
+
+  names.keys()
+}
+
+// The package graph proves its orders but not its cycles, so a cycle is checked before it's shown.
+fn confirm_loop(arrows: [(Text, Text)], names: [Text], cycle: [u32]) -> Loop? {
+  claim if result is some(found) { is_loop(arrows, found.names) }
+
+  var members = List<Text>()
+  for at in cycle { members.push(try names.get(at)) }
+  drawn = Set.of(arrows)
+  if not drawn.has((try members.last(), members[0])) { return none }
+  for at in 1..members.size {
+    if not drawn.has((members[at - 1], members[at])) { return none }
+  }
+
+  Loop { names: members }
+}
+
+// A list that has every number below its size has no room to repeat one.
+proof fn has_no_repeats(order: [u32]) {
+  require every number in 0..order.size {
+    any each in order { each == number }
+  }
+
+  claim order.all_distinct(number => number)
+
+  pigeonhole_in_range(
+    range_list(0, order.size),
+    number => order.find_where(each => each == number) else 0,
+    0,
+    order.size,
+  )
+}
