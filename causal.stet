@@ -5,12 +5,14 @@ pub module
 
 must terminate
 
+part core/meaning, core/proofs/meaning
+
 import ./core/adjustment { Study }
 import ./core/dag { Dag }
 import ./core/gates { Gates }
 import ./core/listing { Listing }
 import ./core/notation
-import ./core/order
+import ./core/order { is_index, is_loop, is_named }
 import ./core/search
 
 // Why a diagram or a question was refused.
@@ -36,33 +38,70 @@ Problem is Shown {
 
 // Variables, and the arrows that say which of them directly cause which. It never changes.
 pub type Diagram { dag: Dag, names: List<Text>, nodes: Map<Text, Size>, is_measured: List<Bool> }
+  claim @names.size == @dag.size() and @is_measured.size == @dag.size()
+  claim is_index(@nodes, @names)
 
 // Builds a diagram from (cause, effect) pairs. Its variables are those that the arrows name, and
 // any others in `variables`. They all count as measured, apart from those in `unmeasured`.
 pub fn Diagram.new(arrows: [(Text, Text)], unmeasured: [Str] = [], variables: [Str] = []) -> Diagram
     fails Problem {
+  claim if succeeds { result.is_drawn_by(arrows, unmeasured, variables) }
+  claim if fails problem { problem.is_in_drawing(arrows, unmeasured, variables) }
+
+  // A loop is never let through.
+  claim if succeeds {
+    every names: List<Text> { not is_loop(arrows, names) }
+  }
+
   names = order.causes_first(arrows, variables) catch found { fail :cycle(found.names) }
   nodes = order.index_of(names)
 
-  var dag = Dag.new(names.size)
-  for (cause, effect) in Set.of(arrows.map(((cause, effect)) => (nodes[cause], nodes[effect]))) {
-    dag.add_arrow(cause, effect)
-  }
+  numbered = arrows.map(((cause, effect)) => (nodes[cause], nodes[effect]))
+  dag = Dag.of(names.size, numbered)
 
   // A misspelled name can't be let through, or the variable that was meant would count as measured.
   var is_measured = List.filled(names.size, true)
-  for name in unmeasured {
+  for done, name in unmeasured {
+    invariant is_measured.size == names.size
+    invariant every each in unmeasured[..done] { nodes.has(each) }
+    invariant every node in 0..names.size {
+      is_measured[node] == not is_among(unmeasured[..done], names[node])
+    }
+
     node = nodes.get(name) else fail :unknown_variable(name)
     is_measured[node] = false
   }
 
-  Diagram { dag, names, nodes, is_measured }
+  diagram = Diagram { dag, names, nodes, is_measured }
+  prove every cause: Text {
+    every effect: Text {
+      diagram.has_arrow(cause, effect) == arrows.has((cause, effect))
+    }
+  }
+
+  prove every chain: List<Text> { not is_loop(arrows, chain) } by {
+    if is_loop(arrows, chain) { chain_goes_up(diagram, chain, chain.size - 1) }
+  }
+
+  diagram
 }
 
 // Reads a diagram from text. Each line is a chain of arrows such as `a <- b -> "c d"`, a variable
 // by itself, or a list such as `unmeasured: a, b`. A `;` also ends a line, and `#` starts a
 // comment.
 pub fn Diagram.parse(text: Str) -> Diagram fails Problem {
+  // Reading the text is only tested. What was read is drawn as `Diagram.new` draws it.
+  claim if notation.parse(text) returns drawing {
+    (if succeeds {
+      result.is_drawn_by(drawing.arrows, drawing.unmeasured, drawing.variables)
+    })
+      and if fails problem {
+        problem.is_in_drawing(drawing.arrows, drawing.unmeasured, drawing.variables)
+      }
+  }
+
+  claim if notation.parse(text) fails { fails :syntax(_) }
+
   drawing = notation.parse(text) catch error {
     fail :syntax(SyntaxError { line: error.line, column: error.column, message: error.message })
   }
@@ -71,21 +110,28 @@ pub fn Diagram.parse(text: Str) -> Diagram fails Problem {
 }
 
 // Returns the names of all the variables, sorted.
-pub fn Diagram.variables(self) -> List<Text> { @names.sorted() }
+pub fn Diagram.variables(self) -> List<Text> {
+  claim every name: Text { result.has(name) == @has_variable(name) }
+
+  @names.sorted()
+}
 
 // Returns the names of the variables that can't be adjusted for, sorted.
-pub fn Diagram.unmeasured(self) -> List<Text> { @names_where(node => not @is_measured[node]) }
+pub fn Diagram.unmeasured(self) -> List<Text> {
+  claim every name: Text {
+    result.has(name) == (@has_variable(name) and not @measures(name))
+  }
+
+  @names_in(@is_measured.map(is_measured => not is_measured))
+}
 
 // Returns each arrow once, as a (cause, effect) pair, sorted.
 pub fn Diagram.arrows(self) -> List<(Text, Text)> {
-  var arrows = List<(Text, Text)>()
-  for node, name in @names {
-    for other in @dag.neighbors(node) {
-      if other > node { arrows.push((name, @names[other])) }
-    }
+  claim every cause: Text {
+    every effect: Text { result.has((cause, effect)) == @has_arrow(cause, effect) }
   }
 
-  arrows.sorted()
+  @dag.arrows().map(((parent, child)) => (@names[parent], @names[child])).sorted()
 }
 
 // Whether an arrow points toward the end of its path, or back toward the start.
@@ -126,7 +172,7 @@ pub fn Diagram.independence(self, left: [Str], right: [Str], given: [Str] = []) 
 pub fn Diagram.independent_of(self, names: [Str], given: [Str] = []) -> List<Text> fails Problem {
   @check_roles([names, given])
   is_independent = search.separated(@dag, @set_of(names), @set_of(given))
-  @names_where(node => is_independent[node])
+  @names_in(is_independent)
 }
 
 // Open paths, shortest first. There can be exponentially many, so each is only found when it's
@@ -198,9 +244,9 @@ pub data Obstacle { given: List<Text>, path: OpenPath }
 pub fn Diagram.find_adjustment(self, cause: Str, effect: Str) -> Adjustment fails Problem {
   @check_roles([[cause], [effect]])
   match adjustment.find_minimal(@dag, @study(cause, effect)) {
-    :minimal(set) => :minimal(@names_where(node => set[node]))
+    :minimal(set) => :minimal(@names_in(set))
     :impossible(set, path) => {
-      :impossible(Obstacle { given: @names_where(node => set[node]), path: @named_path(path) })
+      :impossible(Obstacle { given: @names_in(set), path: @named_path(path) })
     }
   }
 }
@@ -242,10 +288,19 @@ fn Diagram.named_path(self, path: [Size]) -> OpenPath {
   }
 }
 
-fn Diagram.names_where(self, is_wanted: fn(Size) -> Bool) -> List<Text> {
+fn Diagram.names_in(self, set: [Bool]) -> List<Text> {
+  require set.size == @dag.size()
+  claim every name: Text {
+    result.has(name) == (@nodes.get(name) is some(node) and set[node])
+  }
+
   var names = List<Text>()
   for node, name in @names {
-    if is_wanted(node) { names.push(name) }
+    invariant every each: Text {
+      names.has(each) == (@nodes.get(each) is some(at) and at < node and set[at])
+    }
+
+    if set[node] { names.push(name) }
   }
 
   names.sorted()

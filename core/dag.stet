@@ -32,7 +32,7 @@ pub spec fn Dag.leads_into(self, node: Int, set: [Bool]) -> Bool {
 }
 
 // Returns a graph that has no arrows.
-pub fn Dag.new(size: Size) -> Dag {
+fn Dag.new(size: Size) -> Dag {
   claim result.size() == size
   claim every parent: Size {
     every child: Size { not result.has_arrow(parent, child) }
@@ -41,10 +41,34 @@ pub fn Dag.new(size: Size) -> Dag {
   Dag { links: List.filled(size, List<Size>()) }
 }
 
+// Returns the graph that has these (parent, child) arrows. One that's repeated counts once.
+pub fn Dag.of(size: Size, arrows: [(Size, Size)]) -> Dag {
+  proved require every arrow in arrows { arrow.0 < arrow.1 < size }
+  claim result.size() == size
+  claim every parent: Size {
+    every child: Size {
+      result.has_arrow(parent, child) == arrows.has((parent, child))
+    }
+  }
+
+  distinct = Set.of(arrows).keys()
+  var dag = Dag.new(size)
+  for done, (parent, child) in distinct {
+    invariant dag.size() == size
+    invariant every a: Size {
+      every b: Size { dag.has_arrow(a, b) == distinct[..done].has((a, b)) }
+    }
+
+    dag.add_arrow(parent, child)
+  }
+
+  dag
+}
+
 pub fn Dag.size(self) -> Size { @links.size }
 
 // The caller adds each arrow once.
-pub fn Dag.add_arrow(edit self, parent: Size, child: Size) {
+fn Dag.add_arrow(edit self, parent: Size, child: Size) {
   require parent < child < @size()
   claim @size() == (old self).size()
   claim every a: Size {
@@ -66,6 +90,34 @@ pub fn Dag.neighbors(self, node: Size) -> [Size] {
   }
 
   @links[node]
+}
+
+// Returns the arrows as (parent, child) pairs.
+pub fn Dag.arrows(self) -> List<(Size, Size)> {
+  claim every parent: Size {
+    every child: Size { result.has((parent, child)) == @has_arrow(parent, child) }
+  }
+
+  var arrows = List<(Size, Size)>()
+  for node in 0..@size() {
+    invariant every a: Size {
+      every b: Size { arrows.has((a, b)) == (a < node and @has_arrow(a, b)) }
+    }
+
+    neighbors = @neighbors(node)
+    for done, other in neighbors {
+      invariant every a: Size {
+        every b: Size {
+          arrows.has((a, b))
+            == (@has_arrow(a, b) and (a < node or (a == node and neighbors[..done].has(b))))
+        }
+      }
+
+      if other > node { arrows.push((node, other)) }
+    }
+  }
+
+  arrows
 }
 
 // Returns the set of just this node. A set of nodes is a flag for each.
