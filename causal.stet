@@ -13,6 +13,7 @@ import ./core/gates { Gates }
 import ./core/listing { Listing }
 import ./core/notation
 import ./core/order { is_index, is_loop, is_named }
+import ./core/rule
 import ./core/search
 
 // Why a diagram or a question was refused.
@@ -160,24 +161,60 @@ pub type Verdict =
 // Decides whether everything in `left` is independent of everything in `right`, given the others.
 pub fn Diagram.independence(self, left: [Str], right: [Str], given: [Str] = []) -> Verdict
     fails Problem {
-  @check_roles([left, right, given])
-  match search.open_path(@dag, @set_of(left), @set_of(right), @set_of(given)) {
-    some(path) => :possibly_dependent(@named_path(path))
-    none => :independent
+  claim succeeds == @can_answer([left, right, given])
+  claim if fails problem { problem.is_in_question(self, [left, right, given]) }
+  claim if succeeds {
+    match result {
+      :independent => @are_separated(left, right, given)
+      :possibly_dependent(path) =>
+        @connects(path.variables, left, right, given) and @agrees_with(path)
+    }
   }
+
+  @check_roles([left, right, given])
+  starts = @set_of(left)
+  goals = @set_of(right)
+  fixed = @set_of(given)
+  prove rule.are_disjoint(starts, fixed) and rule.are_disjoint(goals, fixed)
+  proof same_separation(self, left, right, given, starts, goals, fixed)
+  nodes = search.open_path(@dag, starts, goals, fixed) else return :independent
+  path = @named_path(nodes)
+  proof same_connection(self, path.variables, nodes, left, right, given, starts, goals, fixed)
+  :possibly_dependent(path)
 }
 
 // Returns all the other variables that are independent of those in `names`, given some more.
 // They're sorted.
 pub fn Diagram.independent_of(self, names: [Str], given: [Str] = []) -> List<Text> fails Problem {
+  claim succeeds == @can_answer([names, given])
+  claim if fails problem { problem.is_in_question(self, [names, given]) }
+  claim if succeeds {
+    every other: Text {
+      result.has(other)
+        == (@has_variable(other)
+          and not is_among(given, other)
+          and @are_separated(names, [other], given))
+    }
+  }
+
   @check_roles([names, given])
-  is_independent = search.separated(@dag, @set_of(names), @set_of(given))
+  starts = @set_of(names)
+  fixed = @set_of(given)
+  prove rule.are_disjoint(starts, fixed)
+  is_independent = search.separated(@dag, starts, fixed)
+  prove every node in 0..@dag.size() {
+    is_independent[node] == (not fixed[node] and @are_separated(names, [@names[node]], given))
+  } by {
+    same_reach(self, names, given, starts, fixed, node)
+  }
+
   @names_in(is_independent)
 }
 
 // Open paths, shortest first. There can be exponentially many, so each is only found when it's
 // asked for. Use `first_items` or a `for` that stops, unless the diagram is small.
 pub type OpenPaths { diagram: read Diagram, listing: Listing }
+  claim @listing.is_of(@diagram.dag)
 
 pub OpenPaths is Iterator {
   fn next(edit self) -> OpenPath? { @diagram.named_path(try @listing.next()) }
@@ -257,13 +294,33 @@ fn Diagram.study(self, cause: Str, effect: Str) -> Study fails Problem {
 
 // Fails if two of a question's lists share a name. One list may repeat a name.
 fn Diagram.check_roles(self, roles: [[Str]]) fails Problem {
+  claim succeeds == @can_answer(roles)
+  claim if fails problem { problem.is_in_question(self, roles) }
+
   var taken = Set<Size>()
-  for names in roles {
-    for name in names {
+  for at, names in roles {
+    invariant @can_answer(roles[..at])
+    invariant every node in 0..@names.size {
+      taken.has(node) == any earlier in 0..at { is_among(roles[earlier], @names[node]) }
+    }
+
+    for done, name in names {
+      invariant every each in names[..done] {
+        @nodes.get(each) is some(node) and not taken.has(node)
+      }
+
       if taken.has(@node_of(name)) { fail :two_roles(name) }
     }
 
-    for name in names { taken.add(@node_of(name)) }
+    for done, name in names {
+      invariant every node in 0..@names.size {
+        taken.has(node)
+          == (is_among(names[..done], @names[node])
+            or any earlier in 0..at { is_among(roles[earlier], @names[node]) })
+      }
+
+      taken.add(@node_of(name))
+    }
   }
 }
 
@@ -272,12 +329,23 @@ fn Diagram.node_of(self, name: Str) -> Size fails Problem {
 }
 
 fn Diagram.set_of(self, names: [Str]) -> List<Bool> fails Problem {
+  claim succeeds == every name in names { @has_variable(name) }
+  claim if succeeds { @marks(result, names) }
+
   var set = List.filled(@dag.size(), false)
-  for name in names { set[@node_of(name)] = true }
+  for done, name in names {
+    invariant @marks(set, names[..done])
+
+    set[@node_of(name)] = true
+  }
+
   set
 }
 
 fn Diagram.named_path(self, path: [Size]) -> OpenPath {
+  proved require rule.is_path(@dag, path)
+  claim @spells(result.variables, path) and @agrees_with(result)
+
   OpenPath {
     variables: path.map(node => @names[node]),
     directions: List.filled_by(path.size - 1, at => if path[at] < path[at + 1] {

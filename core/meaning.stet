@@ -51,3 +51,80 @@ pub spec fn Problem.is_in_drawing(
     :two_roles(_) | :syntax(_) => false
   }
 }
+
+// ---- The rule of d-separation, as SPEC.md gives it. core/rule.stet has the same by number.
+
+// Whether `name` is `source`, or one of its descendants.
+pub spec fn Diagram.leads_to(self, source: Text, name: Text) -> Bool {
+  decreases @names.size - (@nodes.get(source) else 0)
+
+  source == name or any child in @names { @has_arrow(source, child) and @leads_to(child, name) }
+}
+
+// A path follows arrows, in either direction, and has no variable twice.
+pub spec fn Diagram.is_path(self, path: [Text]) -> Bool {
+  path.size >= 1
+    and (every name in path { @has_variable(name) })
+    and (every at in 1..path.size {
+      @has_arrow(path[at - 1], path[at]) or @has_arrow(path[at], path[at - 1])
+    })
+    and path.all_distinct(name => name)
+}
+
+// Where two arrowheads meet, that variable or a descendant is given. No other on the way is given.
+pub spec fn Diagram.is_open(self, path: [Text], given: [Str]) -> Bool {
+  every at in 1..path.size - 1 {
+    if @has_arrow(path[at - 1], path[at]) and @has_arrow(path[at + 1], path[at]) {
+      any fixed in given { @leads_to(path[at], fixed) }
+    } else {
+      not is_among(given, path[at])
+    }
+  }
+}
+
+// Whether this is an open path from one of `left` to one of `right`.
+pub spec fn Diagram.connects(self, path: [Text], left: [Str], right: [Str], given: [Str]) -> Bool {
+  opaque
+
+  @is_path(path)
+    and is_among(left, path[0])
+    and is_among(right, path[path.size - 1])
+    and @is_open(path, given)
+}
+
+pub spec fn Diagram.are_separated(self, left: [Str], right: [Str], given: [Str]) -> Bool {
+  every path: List<Text> { not @connects(path, left, right, given) }
+}
+
+// Whether each of a path's arrows is shown the way that it was drawn.
+pub spec fn Diagram.agrees_with(self, path: OpenPath) -> Bool {
+  every at, direction in path.directions {
+    match direction {
+      :forward => @has_arrow(path.variables[at], path.variables[at + 1])
+      :backward => @has_arrow(path.variables[at + 1], path.variables[at])
+    }
+  }
+}
+
+// ---- Which questions are answered. A question has a list of names for each of its roles.
+
+// Every name is in the diagram, and none has two roles.
+pub spec fn Diagram.can_answer(self, roles: [[Str]]) -> Bool {
+  every at, names in roles {
+    every name in names {
+      @has_variable(name) and every earlier in 0..at { not is_among(roles[earlier], name) }
+    }
+  }
+}
+
+// Whether this is a true reason to refuse a question.
+pub spec fn Problem.is_in_question(self, diagram: Diagram, roles: [[Str]]) -> Bool {
+  match self {
+    :unknown_variable(name) => not diagram.has_variable(name)
+      and any names in roles { is_among(names, name) }
+    :two_roles(name) => any at, names in roles {
+      is_among(names, name) and any earlier in 0..at { is_among(roles[earlier], name) }
+    }
+    :cycle(_) | :syntax(_) => false
+  }
+}

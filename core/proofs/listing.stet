@@ -4,6 +4,8 @@ pub spec fn Listing.has_terms(self, dag: Dag, gates: Gates, start: Int, end: Int
   @dag == dag and @gates == gates and @start == start and @end == end
 }
 
+pub spec fn Listing.is_of(self, dag: Dag) -> Bool { @dag == dag }
+
 pub spec fn is_allowed_from(dag: Dag, gates: Gates, start: Int, path: [Size]) -> Bool {
   is_path(dag, path) and gates.allows(path) and path[0] == start
 }
