@@ -258,10 +258,44 @@ pub type Assessment =
 // by the back-door criterion.
 pub fn Diagram.check_adjustment(self, cause: Str, effect: Str, members: [Str]) -> Assessment
     fails Problem {
+  claim succeeds == @can_answer([[cause], [effect], members])
+  claim if fails problem { problem.is_in_question(self, [[cause], [effect], members]) }
+  claim if succeeds { (result is :valid) == @is_adjustment(cause, effect, members) }
+  claim if succeeds and result is :affected(name) {
+    is_among(members, name) and @leads_to(cause, name)
+  }
+
+  claim if succeeds and result is not :affected(_) {
+    every name in members { not @leads_to(cause, name) }
+  }
+
+  claim if succeeds and result is :leaves_open(path) {
+    @is_open_back_door(path.variables, cause, effect, members) and @agrees_with(path)
+  }
+
+  claim if succeeds and result is :unmeasured(name) {
+    is_among(members, name) and not @measures(name) and @blocks_back_doors(cause, effect, members)
+  }
+
   @check_roles([[cause], [effect], members])
-  match adjustment.find_flaw(@dag, @study(cause, effect), @set_of(members)) {
+  proof roles_are_apart(self, [cause], [effect], members)
+  study = @study(cause, effect)
+  set = @set_of(members)
+  proof same_adjustment(self, cause, effect, members, study, set)
+  proof same_affected(self, cause, effect, study)
+  prove every name in members {
+    @nodes.get(name) is some(node)
+      and set[node]
+      and @leads_to(cause, name) == @dag.leads(study.cause, node)
+  }
+
+  match adjustment.find_flaw(@dag, study, set) {
     some(:affected(node)) => :affected(@names[node])
-    some(:leaves_open(path)) => :leaves_open(@named_path(path))
+    some(:leaves_open(nodes)) => {
+      path = @named_path(nodes)
+      proof same_back_door(self, path.variables, nodes, cause, effect, members, study, set)
+      :leaves_open(path)
+    }
     some(:unmeasured(node)) => :unmeasured(@names[node])
     none => :valid
   }
@@ -279,16 +313,56 @@ pub data Obstacle { given: List<Text>, path: OpenPath }
 // Finds measured variables that block every path into `cause` from behind, and that it doesn't
 // affect. None of them can be dropped, though a different set may be smaller.
 pub fn Diagram.find_adjustment(self, cause: Str, effect: Str) -> Adjustment fails Problem {
+  claim succeeds == @can_answer([[cause], [effect]])
+  claim if fails problem { problem.is_in_question(self, [[cause], [effect]]) }
+  claim if succeeds and result is :minimal(members) {
+    @is_adjustment(cause, effect, members) and @needs_every_member(cause, effect, members)
+  }
+
+  claim if succeeds and result is :impossible(_) {
+    every members: List<Text> { not @is_adjustment(cause, effect, members) }
+  }
+
+  claim if succeeds and result is :impossible(obstacle) {
+    @is_open_back_door(obstacle.path.variables, cause, effect, obstacle.given)
+      and @agrees_with(obstacle.path)
+      and every name: Text {
+        obstacle.given.has(name)
+          == (@can_adjust_for(cause, effect, name)
+            and (@leads_to(name, cause) or @leads_to(name, effect)))
+      }
+  }
+
   @check_roles([[cause], [effect]])
-  match adjustment.find_minimal(@dag, @study(cause, effect)) {
-    :minimal(set) => :minimal(@names_in(set))
-    :impossible(set, path) => {
-      :impossible(Obstacle { given: @names_in(set), path: @named_path(path) })
+  study = @study(cause, effect)
+  match adjustment.find_minimal(@dag, study) {
+    :minimal(set) => {
+      members = @names_in(set)
+      proof same_adjustment(self, cause, effect, members, study, set)
+      proof same_needs(self, cause, effect, members, study, set)
+      :minimal(members)
+    }
+    :impossible(set, nodes) => {
+      given = @names_in(set)
+      path = @named_path(nodes)
+      proof same_back_door(self, path.variables, nodes, cause, effect, given, study, set)
+      proof same_candidates(self, cause, effect, study)
+      prove every members: List<Text> { not @is_adjustment(cause, effect, members) } by {
+        if @is_adjustment(cause, effect, members) {
+          same_adjustment(self, cause, effect, members, study, @marked(members))
+        }
+      }
+
+      :impossible(Obstacle { given, path })
     }
   }
 }
 
 fn Diagram.study(self, cause: Str, effect: Str) -> Study fails Problem {
+  proved require cause != effect
+  claim succeeds == (@has_variable(cause) and @has_variable(effect))
+  claim if succeeds { @studies(result, cause, effect) }
+
   Study { cause: @node_of(cause), effect: @node_of(effect), is_measured: @is_measured }
 }
 
@@ -358,6 +432,7 @@ fn Diagram.named_path(self, path: [Size]) -> OpenPath {
 
 fn Diagram.names_in(self, set: [Bool]) -> List<Text> {
   require set.size == @dag.size()
+  claim @marks(set, result)
   claim every name: Text {
     result.has(name) == (@nodes.get(name) is some(node) and set[node])
   }

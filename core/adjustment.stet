@@ -9,7 +9,7 @@ import ./search
 // An effect to estimate, and what's available to adjust for.
 pub data Study { cause: Size, effect: Size, is_measured: List<Bool> } where cause != effect
 
-fn Study.is_about(self, dag: Dag) -> Bool {
+pub fn Study.is_about(self, dag: Dag) -> Bool {
   @cause < dag.size() and @effect < dag.size() and @is_measured.size == dag.size()
 }
 
@@ -45,6 +45,13 @@ pub fn find_flaw(dag: Dag, study: Study, set: [Bool]) -> Flaw? {
       :unmeasured(node) => is_in(set, node) and not is_in(study.is_measured, node)
     }
   }
+
+  // The flaw is the first kind that applies.
+  claim if result is some(:leaves_open(_) | :unmeasured(_)) {
+    every node in 0..dag.size() { not (set[node] and dag.leads(study.cause, node)) }
+  }
+
+  claim if result is some(:unmeasured(_)) { blocks_back_doors(dag, study.cause, study.effect, set) }
 
   is_affected = dag.descendants(study.cause)
   for node in 0..dag.size() {

@@ -106,6 +106,50 @@ pub spec fn Diagram.agrees_with(self, path: OpenPath) -> Bool {
   }
 }
 
+// ---- The back-door criterion
+
+// An open path that enters the cause from behind.
+pub spec fn Diagram.is_open_back_door(
+  self,
+  path: [Text],
+  cause: Text,
+  effect: Text,
+  given: [Str],
+) -> Bool {
+  opaque
+
+  @is_path(path)
+    and path.size >= 2
+    and path[0] == cause
+    and path[path.size - 1] == effect
+    and @has_arrow(path[1], cause)
+    and @is_open(path, given)
+}
+
+pub spec fn Diagram.blocks_back_doors(self, cause: Text, effect: Text, given: [Str]) -> Bool {
+  every path: List<Text> { not @is_open_back_door(path, cause, effect, given) }
+}
+
+// Whether a variable is measured, and isn't the effect, the cause or anything that it affects.
+pub spec fn Diagram.can_adjust_for(self, cause: Text, effect: Text, name: Text) -> Bool {
+  @measures(name) and name != effect and not @leads_to(cause, name)
+}
+
+pub spec fn Diagram.is_adjustment(self, cause: Text, effect: Text, members: [Str]) -> Bool {
+  (every name in members { @can_adjust_for(cause, effect, name) })
+    and @blocks_back_doors(cause, effect, members)
+}
+
+// Whichever members are dropped, some back door is then open.
+pub spec fn Diagram.needs_every_member(self, cause: Text, effect: Text, members: [Str]) -> Bool {
+  every kept: List<Text> {
+    if (every name in kept { is_among(members, name) })
+        and any name in members { not is_among(kept, name) } {
+      not @blocks_back_doors(cause, effect, kept)
+    }
+  }
+}
+
 // ---- Which questions are answered. A question has a list of names for each of its roles.
 
 // Every name is in the diagram, and none has two roles.

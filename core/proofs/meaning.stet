@@ -155,3 +155,145 @@ proof fn same_reach(
   goals = range_list(0, diagram.names.size).map(other => other == node)
   same_separation(diagram, left, [diagram.names[node]], given, starts, goals, fixed)
 }
+
+proof fn roles_are_apart(diagram: Diagram, first: [Str], second: [Str], third: [Str]) {
+  require diagram.can_answer([first, second, third])
+  claim every name in first {
+    diagram.has_variable(name) and not is_among(second, name) and not is_among(third, name)
+  }
+
+  claim every name in second { diagram.has_variable(name) and not is_among(third, name) }
+  claim every name in third { diagram.has_variable(name) }
+}
+
+spec fn Diagram.marked(self, names: [Str]) -> [Bool] {
+  claim if every name in names { @has_variable(name) } { @marks(result, names) }
+
+  @names.map(name => is_among(names, name))
+}
+
+spec fn Diagram.studies(self, study: Study, cause: Text, effect: Text) -> Bool {
+  @nodes.get(cause) == study.cause
+    and @nodes.get(effect) == study.effect
+    and study.is_measured == @is_measured
+}
+
+proof fn same_affected(diagram: Diagram, cause: Text, effect: Text, study: Study) {
+  require diagram.studies(study, cause, effect)
+  claim every node, name in diagram.names {
+    diagram.leads_to(cause, name) == diagram.dag.leads(study.cause, node)
+  }
+
+  prove every node in 0..diagram.names.size {
+    diagram.leads_to(cause, diagram.names[node]) == diagram.dag.leads(study.cause, node)
+  } by {
+    same_descendants(diagram, study.cause, node)
+  }
+}
+
+proof fn same_candidates(diagram: Diagram, cause: Text, effect: Text, study: Study) {
+  require diagram.studies(study, cause, effect)
+  claim every node in 0..diagram.names.size {
+    adjustment.is_candidate(diagram.dag, study, node)
+      == (diagram.can_adjust_for(cause, effect, diagram.names[node])
+        and (diagram.leads_to(diagram.names[node], cause)
+          or diagram.leads_to(diagram.names[node], effect)))
+  } by {
+    same_descendants(diagram, study.cause, node)
+    same_descendants(diagram, node, study.cause)
+    same_descendants(diagram, node, study.effect)
+  }
+}
+
+proof fn same_back_door(
+  diagram: Diagram,
+  names: [Text],
+  nodes: [Size],
+  cause: Text,
+  effect: Text,
+  given: [Str],
+  study: Study,
+  fixed: [Bool],
+) {
+  require diagram.spells(names, nodes),
+    diagram.studies(study, cause, effect),
+    diagram.marks(fixed, given)
+  claim diagram.is_open_back_door(names, cause, effect, given)
+    == rule.is_open_back_door(diagram.dag, nodes, study.cause, study.effect, fixed)
+
+  same_path(diagram, names, nodes, given, fixed)
+}
+
+proof fn same_blocking(
+  diagram: Diagram,
+  cause: Text,
+  effect: Text,
+  given: [Str],
+  study: Study,
+  fixed: [Bool],
+) {
+  require diagram.studies(study, cause, effect), diagram.marks(fixed, given)
+  claim diagram.blocks_back_doors(cause, effect, given)
+    == rule.blocks_back_doors(diagram.dag, study.cause, study.effect, fixed)
+
+  prove every names: List<Text> {
+    if diagram.is_open_back_door(names, cause, effect, given) {
+      rule.is_open_back_door(diagram.dag, diagram.numbered(names), study.cause, study.effect, fixed)
+    }
+  } by {
+    same_back_door(diagram, names, diagram.numbered(names), cause, effect, given, study, fixed)
+  }
+
+  prove every nodes: List<Size> {
+    if rule.is_open_back_door(diagram.dag, nodes, study.cause, study.effect, fixed) {
+      diagram.is_open_back_door(diagram.named(nodes), cause, effect, given)
+    }
+  } by {
+    same_back_door(diagram, diagram.named(nodes), nodes, cause, effect, given, study, fixed)
+  }
+}
+
+proof fn same_adjustment(
+  diagram: Diagram,
+  cause: Text,
+  effect: Text,
+  members: [Str],
+  study: Study,
+  set: [Bool],
+) {
+  require diagram.studies(study, cause, effect), diagram.marks(set, members)
+  claim diagram.blocks_back_doors(cause, effect, members)
+    == rule.blocks_back_doors(diagram.dag, study.cause, study.effect, set)
+  claim diagram.is_adjustment(cause, effect, members)
+    == adjustment.is_valid(diagram.dag, study, set)
+
+  same_affected(diagram, cause, effect, study)
+  same_blocking(diagram, cause, effect, members, study, set)
+}
+
+proof fn same_needs(
+  diagram: Diagram,
+  cause: Text,
+  effect: Text,
+  members: [Str],
+  study: Study,
+  set: [Bool],
+) {
+  require diagram.studies(study, cause, effect), diagram.marks(set, members)
+  require rule.has_no_spare_member(diagram.dag, study.cause, study.effect, set)
+  claim diagram.needs_every_member(cause, effect, members)
+
+  prove every kept: List<Text> {
+    every dropped in members {
+      if (every name in kept { is_among(members, name) }) and not is_among(kept, dropped) {
+        not diagram.blocks_back_doors(cause, effect, kept)
+      }
+    }
+  } by {
+    smaller = diagram.marked(kept)
+    same_blocking(diagram, cause, effect, kept, study, smaller)
+    prove rule.is_subset(smaller, set)
+      and set[diagram.nodes[dropped]]
+      and not smaller[diagram.nodes[dropped]]
+  }
+}
