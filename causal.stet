@@ -9,8 +9,8 @@ part core/meaning, core/proofs/meaning
 
 import ./core/adjustment { Study }
 import ./core/dag { Dag }
-import ./core/gates { Gates }
-import ./core/listing { Listing }
+import ./core/gates { Gates, allows_open_back_doors }
+import ./core/listing { Listing, is_wanted }
 import ./core/notation
 import ./core/order { is_index, is_loop, is_named }
 import ./core/rule
@@ -217,13 +217,63 @@ pub type OpenPaths { diagram: read Diagram, listing: Listing }
   claim @listing.is_of(@diagram.dag)
 
 pub OpenPaths is Iterator {
-  fn next(edit self) -> OpenPath? { @diagram.named_path(try @listing.next()) }
+  fn next(edit self) -> OpenPath? {
+    claim @is_of(old @diagram)
+    claim if result is some(path) {
+      (old self).will_list(path.variables) and @diagram.agrees_with(path)
+    }
+
+    // Only the path that's returned is used up, and there's none only when all of them are.
+    claim every other: List<Text> {
+      match result {
+        some(path) => @will_list(other) == ((old self).will_list(other) and other != path.variables)
+        none => not @will_list(other) and not (old self).will_list(other)
+      }
+    }
+
+    nodes = try @listing.next()
+    path = @diagram.named_path(nodes)
+    prove @diagram.numbered(path.variables) == nodes
+    prove every other: List<Text> {
+      if every name in other { @diagram.has_variable(name) } {
+        (@diagram.numbered(other) == nodes) == (other == path.variables)
+      }
+    }
+
+    path
+  }
 }
 
 // Returns the shortest `count` paths, or all of them if there are fewer.
 pub fn OpenPaths.first_items(take self, count: Size) -> List<OpenPath> {
+  claim result.size <= count and result.all_distinct(path => path.variables)
+  claim every path in result { @will_list(path.variables) and @diagram.agrees_with(path) }
+  claim if result.size < count {
+    every other: List<Text> {
+      if @will_list(other) {
+        any path in result { path.variables == other }
+      }
+    }
+  }
+
+  spec all = self
   var paths = List<OpenPath>()
-  while paths.size < count and @next() is some(path) { paths.push(path) }
+  while paths.size < count and @next() is some(path) {
+    invariant @is_of(all.diagram)
+      and paths.size <= count
+      and paths.all_distinct(each => each.variables)
+    invariant every each in paths {
+      all.will_list(each.variables) and all.diagram.agrees_with(each)
+    }
+
+    invariant every other: List<Text> {
+      @will_list(other)
+        == (all.will_list(other) and every each in paths { each.variables != other })
+    }
+
+    paths.push(path)
+  }
+
   paths
 }
 
@@ -232,8 +282,24 @@ pub fn Diagram.open_paths(self, start: Str, end: Str, given: [Str] = []) -> Open
     fails Problem {
   from self
 
+  claim succeeds == @can_answer([[start], [end], given])
+  claim if fails problem { problem.is_in_question(self, [[start], [end], given]) }
+  claim if succeeds {
+    result.is_of(self) and every path: List<Text> {
+      result.will_list(path) == @connects(path, [start], [end], given)
+    }
+  }
+
   @check_roles([[start], [end], given])
-  gates = Gates.given(@dag, @set_of(given))
+  proof roles_are_apart(self, [start], [end], given)
+  fixed = @set_of(given)
+  gates = Gates.given(@dag, fixed)
+  prove every path: List<Text> {
+    @connects(path, [start], [end], given) == @is_wanted(gates, start, end, path)
+  } by {
+    wants_open_paths(self, gates, start, end, given, fixed, path)
+  }
+
   OpenPaths { diagram: self, listing: Listing(@dag, gates, @node_of(start), @node_of(end)) }
 }
 
@@ -242,8 +308,24 @@ pub fn Diagram.open_back_doors(self, cause: Str, effect: Str, given: [Str] = [])
     fails Problem {
   from self
 
+  claim succeeds == @can_answer([[cause], [effect], given])
+  claim if fails problem { problem.is_in_question(self, [[cause], [effect], given]) }
+  claim if succeeds {
+    result.is_of(self) and every path: List<Text> {
+      result.will_list(path) == @is_open_back_door(path, cause, effect, given)
+    }
+  }
+
   @check_roles([[cause], [effect], given])
-  gates = Gates.behind(@dag, @node_of(cause), @set_of(given))
+  proof roles_are_apart(self, [cause], [effect], given)
+  fixed = @set_of(given)
+  gates = Gates.behind(@dag, @node_of(cause), fixed)
+  prove every path: List<Text> {
+    @is_open_back_door(path, cause, effect, given) == @is_wanted(gates, cause, effect, path)
+  } by {
+    wants_back_doors(self, gates, cause, effect, given, fixed, path)
+  }
+
   OpenPaths { diagram: self, listing: Listing(@dag, gates, @node_of(cause), @node_of(effect)) }
 }
 

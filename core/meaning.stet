@@ -172,3 +172,13 @@ pub spec fn Problem.is_in_question(self, diagram: Diagram, roles: [[Str]]) -> Bo
     :cycle(_) | :syntax(_) => false
   }
 }
+
+// ---- Listings. `open_paths` and `open_back_doors` claim which paths these start with.
+
+// Whether a path is still to come.
+pub spec fn OpenPaths.will_list(self, path: [Text]) -> Bool {
+  (every name in path { @diagram.has_variable(name) })
+    and @listing.will_list(@diagram.numbered(path))
+}
+
+pub spec fn OpenPaths.is_of(self, diagram: Diagram) -> Bool { identical(@diagram, diagram) }

@@ -4,7 +4,16 @@ pub spec fn Listing.has_terms(self, dag: Dag, gates: Gates, start: Int, end: Int
   @dag == dag and @gates == gates and @start == start and @end == end
 }
 
-pub spec fn Listing.is_of(self, dag: Dag) -> Bool { @dag == dag }
+// The listing is of this graph, and no path will come twice.
+pub spec fn Listing.is_of(self, dag: Dag) -> Bool {
+  @dag == dag and every path: List<Size> {
+    if is_wanted(@dag, @gates, @start, @end, path) { @times_to_come(path) <= 1 }
+  }
+}
+
+pub spec fn Listing.will_list(self, path: [Size]) -> Bool {
+  is_wanted(@dag, @gates, @start, @end, path) and @times_to_come(path) > 0
+}
 
 pub spec fn is_allowed_from(dag: Dag, gates: Gates, start: Int, path: [Size]) -> Bool {
   is_path(dag, path) and gates.allows(path) and path[0] == start

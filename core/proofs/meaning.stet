@@ -297,3 +297,65 @@ proof fn same_needs(
       and not smaller[diagram.nodes[dropped]]
   }
 }
+
+// Whether a listing with these gates has this path.
+spec fn Diagram.is_wanted(self, gates: Gates, start: Text, end: Text, path: [Text]) -> Bool {
+  @nodes.get(start) is some(first)
+    and @nodes.get(end) is some(last)
+    and (every name in path { @has_variable(name) })
+    and is_wanted(@dag, gates, first, last, @numbered(path))
+}
+
+proof fn wants_open_paths(
+  diagram: Diagram,
+  gates: Gates,
+  start: Text,
+  end: Text,
+  given: [Str],
+  fixed: [Bool],
+  path: [Text],
+) {
+  require diagram.marks(fixed, given),
+    gates.suits(diagram.dag),
+    gates.opens_for(diagram.dag, fixed),
+    gates.is_shut == fixed
+  require diagram.has_variable(start), not is_among(given, start)
+  require diagram.has_variable(end), not is_among(given, end)
+  claim diagram.connects(path, [start], [end], given) == diagram.is_wanted(gates, start, end, path)
+
+  if every name in path { diagram.has_variable(name) } {
+    same_path(diagram, path, diagram.numbered(path), given, fixed)
+    prove gates.matches_rule(diagram.dag, fixed, diagram.numbered(path))
+  }
+}
+
+proof fn wants_back_doors(
+  diagram: Diagram,
+  gates: Gates,
+  cause: Text,
+  effect: Text,
+  given: [Str],
+  fixed: [Bool],
+  path: [Text],
+) {
+  require diagram.has_variable(cause),
+    diagram.has_variable(effect),
+    cause != effect,
+    not is_among(given, effect)
+  require diagram.marks(fixed, given), gates.are_behind(diagram.dag, diagram.nodes[cause], fixed)
+  claim diagram.is_open_back_door(path, cause, effect, given)
+    == diagram.is_wanted(gates, cause, effect, path)
+
+  if every name in path { diagram.has_variable(name) } {
+    nodes = diagram.numbered(path)
+    same_path(diagram, path, nodes, given, fixed)
+    allows_open_back_doors(
+      diagram.dag,
+      gates,
+      diagram.nodes[cause],
+      diagram.nodes[effect],
+      fixed,
+      nodes,
+    )
+  }
+}
