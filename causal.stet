@@ -3,6 +3,7 @@
 
 pub module
 
+must only panic explicitly
 must terminate
 
 part core/meaning, core/proofs/meaning
@@ -161,6 +162,7 @@ pub type Verdict =
 // Decides whether everything in `left` is independent of everything in `right`, given the others.
 pub fn Diagram.independence(self, left: [Str], right: [Str], given: [Str] = []) -> Verdict
     fails Problem {
+  claim never panics
   claim succeeds == @can_answer([left, right, given])
   claim if fails problem { problem.is_in_question(self, [left, right, given]) }
   claim if succeeds {
@@ -186,6 +188,7 @@ pub fn Diagram.independence(self, left: [Str], right: [Str], given: [Str] = []) 
 // Returns all the other variables that are independent of those in `names`, given some more.
 // They're sorted.
 pub fn Diagram.independent_of(self, names: [Str], given: [Str] = []) -> List<Text> fails Problem {
+  claim never panics
   claim succeeds == @can_answer([names, given])
   claim if fails problem { problem.is_in_question(self, [names, given]) }
   claim if succeeds {
@@ -218,6 +221,7 @@ pub type OpenPaths { diagram: read Diagram, listing: Listing }
 
 pub OpenPaths is Iterator {
   fn next(edit self) -> OpenPath? {
+    claim never panics
     claim @is_of(old @diagram)
     claim if result is some(path) {
       (old self).will_list(path.variables) and @diagram.agrees_with(path)
@@ -282,6 +286,7 @@ pub fn Diagram.open_paths(self, start: Str, end: Str, given: [Str] = []) -> Open
     fails Problem {
   from self
 
+  claim never panics
   claim succeeds == @can_answer([[start], [end], given])
   claim if fails problem { problem.is_in_question(self, [[start], [end], given]) }
   claim if succeeds {
@@ -308,6 +313,7 @@ pub fn Diagram.open_back_doors(self, cause: Str, effect: Str, given: [Str] = [])
     fails Problem {
   from self
 
+  claim never panics
   claim succeeds == @can_answer([[cause], [effect], given])
   claim if fails problem { problem.is_in_question(self, [[cause], [effect], given]) }
   claim if succeeds {
@@ -340,6 +346,7 @@ pub type Assessment =
 // by the back-door criterion.
 pub fn Diagram.check_adjustment(self, cause: Str, effect: Str, members: [Str]) -> Assessment
     fails Problem {
+  claim never panics
   claim succeeds == @can_answer([[cause], [effect], members])
   claim if fails problem { problem.is_in_question(self, [[cause], [effect], members]) }
   claim if succeeds { (result is :valid) == @is_adjustment(cause, effect, members) }
@@ -395,6 +402,7 @@ pub data Obstacle { given: List<Text>, path: OpenPath }
 // Finds measured variables that block every path into `cause` from behind, and that it doesn't
 // affect. None of them can be dropped, though a different set may be smaller.
 pub fn Diagram.find_adjustment(self, cause: Str, effect: Str) -> Adjustment fails Problem {
+  claim never panics
   claim succeeds == @can_answer([[cause], [effect]])
   claim if fails problem { problem.is_in_question(self, [[cause], [effect]]) }
   claim if succeeds and result is :minimal(members) {

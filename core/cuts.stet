@@ -45,10 +45,16 @@ pub fn Scope.new(dag: Dag, cause: Size, effect: Size) -> Scope {
   Scope { cause, effect, is_relevant: dag.ancestors(ends) }
 }
 
-fn Scope.keeps(self, parent: Size, child: Size) -> Bool { parent != @cause and @is_relevant[child] }
+fn Scope.keeps(self, parent: Size, child: Size) -> Bool {
+  require child < @is_relevant.size
+
+  parent != @cause and @is_relevant[child]
+}
 
 // Whether the arrow between two neighbors is in scope, and isn't cut.
 fn Scope.links(self, cut: [Bool], a: Size, b: Size) -> Bool {
+  require cut.size == @is_relevant.size, a < cut.size, b < cut.size
+
   not cut[min(a, b)] and @keeps(min(a, b), max(a, b))
 }
 

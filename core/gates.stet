@@ -59,3 +59,18 @@ pub fn Gates.step(self, tip: Tip, neighbor: Size) -> Tip? {
     Tip { node: neighbor }
   }
 }
+
+// Returns each tip that a path can go on to.
+pub fn Gates.steps(self, dag: Dag, tip: Tip) -> List<Tip> {
+  require tip.node < dag.size(), @is_shut.size == dag.size()
+  require @is_opened.size == dag.size(), @is_barred.size == dag.size()
+  claim every next in result {
+    dag.joins(tip.node, next.node) and @step(tip, next.node) == next
+  }
+
+  claim every node in 0..dag.size() {
+    if dag.joins(tip.node, node) and @step(tip, node) is some(next) { result.has(next) }
+  }
+
+  dag.neighbors(tip.node).filter_map(neighbor => @step(tip, neighbor))
+}

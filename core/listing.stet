@@ -27,6 +27,7 @@ pub type Listing {
 }
   claim @gates.suits(@dag) and @end < @dag.size()
   claim every queued in @queue.items() { queued.branch.is_allowed(@dag, @gates, @start) }
+  claim every queued in @queue.items() { queued.branch.has_any(@dag, @gates, @start, @end) }
   claim if @latest is some((path, branch)) {
     branch.is_allowed(@dag, @gates, @start)
       and is_wanted(@dag, @gates, @start, @end, path)
@@ -68,7 +69,7 @@ pub fn Listing.next(edit self) -> List<Size>? {
 
   if @latest.take() is some((path, branch)) { @divide(branch, Frozen.of(path)) }
   branch = (try @queue.pop(is_shorter)).branch
-  path = @shortest(branch) else panic("only a branch that has a path is queued")
+  path = @shortest(branch) else never  // Only a branch that has a path is queued.
   @latest = (path, branch)
   path
 }
@@ -100,12 +101,7 @@ fn Listing.divide(edit self, branch: Branch, listed: Frozen<List<Size>>) {
 
     is_behind[tip.node] = true
     if fork >= branch.fork {
-      steps = if fork == branch.fork {
-        copy branch.tips
-      } else {
-        @dag.neighbors(tip.node).filter_map(neighbor => @gates.step(tip, neighbor))
-      }
-
+      steps = if fork == branch.fork { copy branch.tips } else { @gates.steps(@dag, tip) }
       tips = steps.filter(step => not is_behind[step.node] and step.node != listed[fork])
       prove every step in tips { can_follow(@dag, @gates, @start, listed[..fork], step) }
       prove every path: List<Size> {
@@ -120,7 +116,7 @@ fn Listing.divide(edit self, branch: Branch, listed: Frozen<List<Size>>) {
       if not tips.is_empty() { @enqueue(Branch { trunk: listed, fork, tips }) }
     }
 
-    tip = @gates.step(tip, listed[fork]) else panic("a listed path is open")
+    tip = @gates.step(tip, listed[fork]) else never  // A listed path is open.
   }
 }
 

@@ -50,6 +50,12 @@ spec fn Branch.has(self, path: [Size]) -> Bool {
     and any tip in @tips { tip.node == path[@fork] }
 }
 
+spec fn Branch.has_any(self, dag: Dag, gates: Gates, start: Int, end: Int) -> Bool {
+  opaque
+
+  any path: List<Size> { is_wanted(dag, gates, start, end, path) and @has(path) }
+}
+
 spec fn begin_alike(a: [Size], b: [Size], count: Int) -> Bool {
   count <= a.size and count <= b.size and every at in 0..count { a[at] == b[at] }
 }
