@@ -1,6 +1,6 @@
 // Puts a diagram's names in an order in which every cause comes before its effects.
 
-import graph { Graph }
+import ./sorting
 
 // Each of these variables causes the next, and the last causes the first.
 pub data Loop { names: List<Text> }
@@ -57,27 +57,14 @@ pub fn causes_first(arrows: [(Text, Text)], variables: [Str]) -> List<Text> fail
 
   names = all_names(arrows, variables)
   positions = index_of(names)
-  needs = arrows.map(((cause, effect)) => (Int(positions[effect]), Int(positions[cause])))
-  dependencies = Graph.from_edges(names.size, needs)
-    else panic("a diagram can have at most 2^30 variables and 2^30 arrows")
-  order = dependencies.reverse_toposort() catch cycle {
-    fail confirm_loop(arrows, names, cycle.nodes.reversed())
-      else panic("graph reports a real cycle")
+  numbered = arrows.map(((cause, effect)) => (positions[cause], positions[effect]))
+  order = sorting.parents_first(names.size, numbered) catch cycle {
+    fail Loop { names: cycle.nodes.map(at => names[at]) }
   }
 
   sorted = order.map(at => names[at])
-  proof has_no_repeats(order)
-  prove every at in 0..order.size {
-    every need in needs {
-      if need.0 == order[at] {
-        any earlier in 0..at { order[earlier] == need.1 }
-      }
-    }
-  }
-
   prove every i in 0..arrows.size { comes_before(sorted, arrows[i].0, arrows[i].1) } by {
-    prove needs.has(needs[i])
-    prove any at in 0..order.size { order[at] == needs[i].0 }
+    prove numbered.has(numbered[i])
   }
 
   sorted
@@ -105,35 +92,4 @@ fn all_names(arrows: [(Text, Text)], variables: [Str]) -> List<Text> {
   }
 
   names.keys()
-}
-
-// The package graph proves its orders but not its cycles, so a cycle is checked before it's shown.
-fn confirm_loop(arrows: [(Text, Text)], names: [Text], cycle: [u32]) -> Loop? {
-  claim if result is some(found) { is_loop(arrows, found.names) }
-
-  var members = List<Text>()
-  for at in cycle { members.push(try names.get(at)) }
-  drawn = Set.of(arrows)
-  if not drawn.has((try members.last(), members[0])) { return none }
-  for at in 1..members.size {
-    if not drawn.has((members[at - 1], members[at])) { return none }
-  }
-
-  Loop { names: members }
-}
-
-// A list that has every number below its size has no room to repeat one.
-proof fn has_no_repeats(order: [u32]) {
-  require every number in 0..order.size {
-    any each in order { each == number }
-  }
-
-  claim order.all_distinct(number => number)
-
-  pigeonhole_in_range(
-    range_list(0, order.size),
-    number => order.find_where(each => each == number) else 0,
-    0,
-    order.size,
-  )
 }
