@@ -104,16 +104,16 @@ fn Listing.divide(edit self, branch: Branch, listed: Frozen<List<Size>>) {
       steps = if fork == branch.fork { copy branch.tips } else { @gates.steps(@dag, tip) }
       tips = steps.filter(step => not is_behind[step.node] and step.node != listed[fork])
       prove every step in tips { can_follow(@dag, @gates, @start, listed[..fork], step) }
+      smaller = Branch { trunk: listed, fork, tips }
       prove every path: List<Size> {
         if is_wanted(@dag, @gates, @start, @end, path) {
-          Branch { trunk: listed, fork, tips }.has(path)
-            == (branch.has(path) and leaves_at(path, listed, fork))
+          smaller.has(path) == (branch.has(path) and leaves_at(path, listed, fork))
         }
       } by {
-        leaves_by_a_tip(@dag, @gates, @start, @end, branch, listed, fork, steps, tips, path)
+        leaves_by_a_tip(@dag, @gates, @start, @end, branch, steps, smaller, path)
       }
 
-      if not tips.is_empty() { @enqueue(Branch { trunk: listed, fork, tips }) }
+      if not smaller.tips.is_empty() { @enqueue(smaller) }
     }
 
     tip = @gates.step(tip, listed[fork]) else never  // A listed path is open.

@@ -81,22 +81,22 @@ spec fn leaves_at(path: [Size], trunk: [Size], fork: Int) -> Bool {
   begin_alike(path, trunk, fork) and not begin_alike(path, trunk, fork + 1)
 }
 
-// A branch's path that first leaves the listed one at `fork` does so by one of the new tips.
+// A branch's path that first leaves the listed one at a smaller branch's fork is in that one.
 proof fn leaves_by_a_tip(
   dag: Dag,
   gates: Gates,
   start: Int,
   end: Int,
   branch: Branch,
-  listed: Frozen<List<Size>>,
-  fork: Size,
   steps: [Tip],
-  tips: [Tip],
+  smaller: Branch,
   path: [Size],
 ) {
-  require gates.suits(dag),
-    is_wanted(dag, gates, start, end, listed),
-    is_wanted(dag, gates, start, end, path)
+  spec listed = smaller.trunk
+  spec fork = smaller.fork
+
+  require gates.suits(dag), is_wanted(dag, gates, start, end, listed)
+  require is_wanted(dag, gates, start, end, path)
   require branch.has(listed), 1 <= fork < listed.size, branch.fork <= fork
   require if fork == branch.fork {
     steps == branch.tips
@@ -110,12 +110,12 @@ proof fn leaves_by_a_tip(
   }
 
   require every step in steps {
-    if not listed[..fork + 1].has(step.node) { tips.has(step) }
+    if not listed[..fork + 1].has(step.node) { smaller.tips.has(step) }
   }
 
-  require every tip in tips { steps.has(tip) and tip.node != listed[fork] }
-  claim Branch { trunk: listed, fork, tips }.has(path)
-    == (branch.has(path) and leaves_at(path, listed, fork))
+  require every tip in smaller.tips { steps.has(tip) and tip.node != listed[fork] }
+
+  claim smaller.has(path) == (branch.has(path) and leaves_at(path, listed, fork))
 
   if begin_alike(path, listed, fork) {
     prove path[fork - 1] == listed[fork - 1] and fork < path.size
