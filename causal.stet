@@ -3,8 +3,8 @@
 
 pub module
 
+// Each call claims that it terminates. `must terminate` would have `stet add` warn of a guard.
 must not panic
-must terminate
 
 part core/meaning, core/proofs/meaning
 
@@ -47,6 +47,7 @@ pub type Diagram { dag: Dag, names: List<Text>, nodes: Map<Text, Size>, is_measu
 // any others in `variables`. They all count as measured, apart from those in `unmeasured`.
 pub fn Diagram.new(arrows: [(Text, Text)], unmeasured: [Str] = [], variables: [Str] = []) -> Diagram
     fails Problem {
+  claim terminates
   claim if succeeds { result.is_drawn_by(arrows, unmeasured, variables) }
   claim if fails problem { problem.is_in_drawing(arrows, unmeasured, variables) }
 
@@ -92,6 +93,8 @@ pub fn Diagram.new(arrows: [(Text, Text)], unmeasured: [Str] = [], variables: [S
 // by itself, or a list such as `unmeasured: a, b`. A `;` also ends a line, and `#` starts a
 // comment.
 pub fn Diagram.parse(text: Str) -> Diagram fails Problem {
+  claim terminates
+
   // Reading the text is only tested. What was read is drawn as `Diagram.new` draws it.
   claim if notation.parse(text) returns drawing {
     (if succeeds {
@@ -113,6 +116,7 @@ pub fn Diagram.parse(text: Str) -> Diagram fails Problem {
 
 // Returns the names of all the variables, sorted.
 pub fn Diagram.variables(self) -> List<Text> {
+  claim terminates
   claim every name: Text { result.has(name) == @has_variable(name) }
 
   @names.sorted()
@@ -120,6 +124,7 @@ pub fn Diagram.variables(self) -> List<Text> {
 
 // Returns the names of the variables that can't be adjusted for, sorted.
 pub fn Diagram.unmeasured(self) -> List<Text> {
+  claim terminates
   claim every name: Text {
     result.has(name) == (@has_variable(name) and not @measures(name))
   }
@@ -129,6 +134,7 @@ pub fn Diagram.unmeasured(self) -> List<Text> {
 
 // Returns each arrow once, as a (cause, effect) pair, sorted.
 pub fn Diagram.arrows(self) -> List<(Text, Text)> {
+  claim terminates
   claim every cause: Text {
     every effect: Text { result.has((cause, effect)) == @has_arrow(cause, effect) }
   }
@@ -162,7 +168,7 @@ pub type Verdict =
 // Decides whether everything in `left` is independent of everything in `right`, given the others.
 pub fn Diagram.independence(self, left: [Str], right: [Str], given: [Str] = []) -> Verdict
     fails Problem {
-  claim never panics
+  claim terminates
   claim succeeds == @can_answer([left, right, given])
   claim if fails problem { problem.is_in_question(self, [left, right, given]) }
   claim if succeeds {
@@ -188,7 +194,7 @@ pub fn Diagram.independence(self, left: [Str], right: [Str], given: [Str] = []) 
 // Returns all the other variables that are independent of those in `names`, given some more.
 // They're sorted.
 pub fn Diagram.independent_of(self, names: [Str], given: [Str] = []) -> List<Text> fails Problem {
-  claim never panics
+  claim terminates
   claim succeeds == @can_answer([names, given])
   claim if fails problem { problem.is_in_question(self, [names, given]) }
   claim if succeeds {
@@ -221,7 +227,7 @@ pub type OpenPaths { diagram: read Diagram, listing: Listing }
 
 pub OpenPaths is Iterator {
   fn next(edit self) -> OpenPath? {
-    claim never panics
+    claim terminates
     claim @is_of(old @diagram)
     claim if result is some(path) {
       (old self).will_list(path.variables) and @diagram.agrees_with(path)
@@ -250,6 +256,7 @@ pub OpenPaths is Iterator {
 
 // Returns the shortest `count` paths, or all of them if there are fewer.
 pub fn OpenPaths.first_items(take self, count: Size) -> List<OpenPath> {
+  claim terminates
   claim result.size <= count and result.all_distinct(path => path.variables)
   claim every path in result { @will_list(path.variables) and @diagram.agrees_with(path) }
   claim if result.size < count {
@@ -286,7 +293,7 @@ pub fn Diagram.open_paths(self, start: Str, end: Str, given: [Str] = []) -> Open
     fails Problem {
   from self
 
-  claim never panics
+  claim terminates
   claim succeeds == @can_answer([[start], [end], given])
   claim if fails problem { problem.is_in_question(self, [[start], [end], given]) }
   claim if succeeds {
@@ -313,7 +320,7 @@ pub fn Diagram.open_back_doors(self, cause: Str, effect: Str, given: [Str] = [])
     fails Problem {
   from self
 
-  claim never panics
+  claim terminates
   claim succeeds == @can_answer([[cause], [effect], given])
   claim if fails problem { problem.is_in_question(self, [[cause], [effect], given]) }
   claim if succeeds {
@@ -346,7 +353,7 @@ pub type Assessment =
 // by the back-door criterion.
 pub fn Diagram.check_adjustment(self, cause: Str, effect: Str, members: [Str]) -> Assessment
     fails Problem {
-  claim never panics
+  claim terminates
   claim succeeds == @can_answer([[cause], [effect], members])
   claim if fails problem { problem.is_in_question(self, [[cause], [effect], members]) }
   claim if succeeds { (result is :valid) == @is_adjustment(cause, effect, members) }
@@ -402,7 +409,7 @@ pub data Obstacle { given: List<Text>, path: OpenPath }
 // Finds measured variables that block every path into `cause` from behind, and that it doesn't
 // affect. None of them can be dropped, though a different set may be smaller.
 pub fn Diagram.find_adjustment(self, cause: Str, effect: Str) -> Adjustment fails Problem {
-  claim never panics
+  claim terminates
   claim succeeds == @can_answer([[cause], [effect]])
   claim if fails problem { problem.is_in_question(self, [[cause], [effect]]) }
   claim if succeeds and result is :minimal(members) {
