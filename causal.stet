@@ -66,7 +66,8 @@ pub fn Diagram.new(arrows: [(Text, Text)], unmeasured: [Str] = [], variables: [S
   var is_measured = List.filled(names.size, true)
   for done, name in unmeasured {
     invariant is_measured.size == names.size
-    invariant every each in unmeasured[..done] { nodes.has(each) }
+
+    // Only the names so far have been marked.
     invariant every node in 0..names.size {
       is_measured[node] == not is_among(unmeasured[..done], names[node])
     }
@@ -183,7 +184,6 @@ pub fn Diagram.independence(self, left: [Str], right: [Str], given: [Str] = []) 
   starts = @set_of(left)
   goals = @set_of(right)
   fixed = @set_of(given)
-  prove rule.are_disjoint(starts, fixed) and rule.are_disjoint(goals, fixed)
   proof same_separation(self, left, right, given, starts, goals, fixed)
   nodes = search.open_path(@dag, starts, goals, fixed) else return :independent
   path = @named_path(nodes)
@@ -209,7 +209,6 @@ pub fn Diagram.independent_of(self, names: [Str], given: [Str] = []) -> List<Tex
   @check_roles([names, given])
   starts = @set_of(names)
   fixed = @set_of(given)
-  prove rule.are_disjoint(starts, fixed)
   is_independent = search.separated(@dag, starts, fixed)
   prove every node in 0..@dag.size() {
     is_independent[node] == (not fixed[node] and @are_separated(names, [@names[node]], given))
@@ -244,12 +243,6 @@ pub OpenPaths is Iterator {
     nodes = try @listing.next()
     path = @diagram.named_path(nodes)
     prove @diagram.numbered(path.variables) == nodes
-    prove every other: List<Text> {
-      if every name in other { @diagram.has_variable(name) } {
-        (@diagram.numbered(other) == nodes) == (other == path.variables)
-      }
-    }
-
     path
   }
 }
@@ -270,13 +263,6 @@ pub fn OpenPaths.first_items(take self, count: Size) -> List<OpenPath> {
   spec all = self
   var paths = List<OpenPath>()
   while paths.size < count and @next() is some(path) {
-    invariant @is_of(all.diagram)
-      and paths.size <= count
-      and paths.all_distinct(each => each.variables)
-    invariant every each in paths {
-      all.will_list(each.variables) and all.diagram.agrees_with(each)
-    }
-
     invariant every other: List<Text> {
       @will_list(other)
         == (all.will_list(other) and every each in paths { each.variables != other })
@@ -374,11 +360,9 @@ pub fn Diagram.check_adjustment(self, cause: Str, effect: Str, members: [Str]) -
   }
 
   @check_roles([[cause], [effect], members])
-  proof roles_are_apart(self, [cause], [effect], members)
   study = @study(cause, effect)
   set = @set_of(members)
   proof same_adjustment(self, cause, effect, members, study, set)
-  proof same_affected(self, cause, effect, study)
   prove every name in members {
     @nodes.get(name) is some(node)
       and set[node]
@@ -470,7 +454,6 @@ fn Diagram.check_roles(self, roles: [[Str]]) fails Problem {
 
   var taken = Set<Size>()
   for at, names in roles {
-    invariant @can_answer(roles[..at])
     invariant every node in 0..@names.size {
       taken.has(node) == any earlier in 0..at { is_among(roles[earlier], @names[node]) }
     }
@@ -504,12 +487,7 @@ fn Diagram.set_of(self, names: [Str]) -> List<Bool> fails Problem {
   claim if succeeds { @marks(result, names) }
 
   var set = List.filled(@dag.size(), false)
-  for done, name in names {
-    invariant @marks(set, names[..done])
-
-    set[@node_of(name)] = true
-  }
-
+  for name in names { set[@node_of(name)] = true }
   set
 }
 

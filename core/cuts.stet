@@ -95,6 +95,8 @@ fn region(dag: Dag, scope: Scope, cut: [Bool], start: Size) -> List<Bool> {
   claim scope.holds_together(dag, cut, start, result)
 
   var is_inside = dag.only(start), found: List<Size> = [start]
+
+  // Each node is found at most once.
   for at in 0..dag.size() {
     invariant is_inside.size == dag.size() and is_inside[start] and at <= found.size
     invariant lists(found, is_inside)
@@ -109,12 +111,6 @@ fn region(dag: Dag, scope: Scope, cut: [Bool], start: Size) -> List<Bool> {
     neighbors = dag.neighbors(node)
     for done, other in neighbors {
       invariant is_inside.count(flag => not flag) + found.size == dag.size()
-      invariant every i in 0..at {
-        every next in 0..dag.size() {
-          if dag.joins(found[i], next) and scope.links(cut, found[i], next) { is_inside[next] }
-        }
-      }
-
       invariant every i in 0..done {
         if scope.links(cut, node, neighbors[i]) { is_inside[neighbors[i]] }
       }

@@ -100,10 +100,6 @@ pub fn Dag.arrows(self) -> List<(Size, Size)> {
 
   var arrows = List<(Size, Size)>()
   for node in 0..@size() {
-    invariant every a: Size {
-      every b: Size { arrows.has((a, b)) == (a < node and @has_arrow(a, b)) }
-    }
-
     neighbors = @neighbors(node)
     for done, other in neighbors {
       invariant every a: Size {
@@ -137,7 +133,6 @@ pub fn Dag.ancestors(self, set: [Bool]) -> List<Bool> {
   for node in reverse 0..@size() {
     // Children have higher numbers, so they're settled before their parents.
     invariant every other in node..@size() { found[other] == @leads_into(other, set) }
-    invariant every other in 0..node { found[other] == set[other] }
 
     if @neighbors(node).any(other => other > node and found[other]) { found[node] = true }
   }

@@ -87,9 +87,7 @@ fn Listing.divide(edit self, branch: Branch, listed: Frozen<List<Size>>) {
 
   var is_behind = List.filled(@dag.size(), false), tip = Tip { node: listed[0] }
   for fork in 1..listed.size {
-    invariant @has_terms(old @dag, old @gates, old @start, old @end) and @latest == old @latest
     invariant tip == @gates.tip_at(listed, fork - 1)
-    invariant is_behind.size == @dag.size()
     invariant every node in 0..@dag.size() { is_behind[node] == listed[..fork - 1].has(node) }
     invariant every path: List<Size> {
       if is_wanted(@dag, @gates, @start, @end, path) {

@@ -33,12 +33,7 @@ pub fn index_of(names: [Text]) -> Map<Text, Size> {
   claim is_index(result, names)
 
   var positions = Map<Text, Size>()
-  for at, name in names {
-    invariant is_index(positions, names[..at])
-
-    positions[name] = at
-  }
-
+  for at, name in names { positions[name] = at }
   positions
 }
 
@@ -62,12 +57,7 @@ pub fn causes_first(arrows: [(Text, Text)], variables: [Str]) -> List<Text> fail
     fail Loop { names: cycle.nodes.map(at => names[at]) }
   }
 
-  sorted = order.map(at => names[at])
-  prove every i in 0..arrows.size { comes_before(sorted, arrows[i].0, arrows[i].1) } by {
-    prove numbered.has(numbered[i])
-  }
-
-  sorted
+  order.map(at => names[at])
 }
 
 // Returns each name once, in the order that they first appear.

@@ -127,11 +127,7 @@ fn Search.run(dag: Dag, gates: Gates, starts: [Tip]) -> Search {
   claim result.has_explored(dag, gates, result.visits.size)
 
   var search = Search { visits: [], latest: List.filled(dag.size(), none) }
-  for done, tip in starts {
-    invariant every start in starts[..done] { search.covers(start) }
-
-    search.offer(Visit { tip, previous: none })
-  }
+  for tip in starts { search.offer(Visit { tip, previous: none }) }
 
   // Each node is visited at most twice.
   for at in 0..2 * dag.size() {
@@ -141,7 +137,6 @@ fn Search.run(dag: Dag, gates: Gates, starts: [Tip]) -> Search {
     neighbors = dag.neighbors(tip.node)
     for done, neighbor in neighbors {
       invariant search.latest.size == dag.size() and search.is_sound(dag, gates, starts)
-      invariant search.has_explored(dag, gates, at)
       invariant every i in 0..done {
         if gates.step(tip, neighbors[i]) is some(next) { search.covers(next) }
       }

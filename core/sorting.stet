@@ -38,6 +38,7 @@ pub fn parents_first(size: Size, arrows: [(Size, Size)]) -> List<Size> fails Cyc
   parents = parents_of(size, arrows)
   var places = List.filled(size, Place.unseen), order = List<Size>()
   for root in 0..size {
+    // Each node that's been sorted comes after its parents.
     invariant places.size == size and is_order(parents, places, order)
     invariant every node in 0..size { places[node] is not :waiting(_) }
     invariant every node in 0..root { places[node] is :sorted(_) }
@@ -96,10 +97,6 @@ fn add_with_ancestors(
   for steps in 0..2 * parents.size {
     invariant is_order(parents, places, order) and is_stack(parents, places, stack)
     invariant places[root] is not :unseen
-    invariant every node in 0..parents.size {
-      if (old places)[node] is :sorted(_) { places[node] is :sorted(_) }
-    }
-
     invariant steps + stack.size + 2 * places.count(place => place is :unseen) < 2 * parents.size
 
     Frame { node, done } = stack.last() else break
@@ -129,14 +126,7 @@ fn parents_of(size: Size, arrows: [(Size, Size)]) -> List<List<Size>> {
   }
 
   var parents = List.filled(size, List<Size>())
-  for done, (parent, child) in arrows {
-    invariant parents.size == size
-    invariant every b in 0..size {
-      every a: Size { parents[b].has(a) == arrows[..done].has((a, b)) }
-    }
-
-    parents[child].push(parent)
-  }
+  for (parent, child) in arrows { parents[child].push(parent) }
 
   parents
 }

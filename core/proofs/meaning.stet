@@ -42,11 +42,6 @@ proof fn same_descendants(diagram: Diagram, source: Size, node: Size) {
   claim diagram.leads_to(diagram.names[source], diagram.names[node])
     == diagram.dag.leads(source, node)
 
-  prove every child in 0..diagram.names.size {
-    diagram.has_arrow(diagram.names[source], diagram.names[child])
-      == diagram.dag.has_arrow(source, child)
-  }
-
   prove every child in source + 1..diagram.names.size {
     diagram.leads_to(diagram.names[child], diagram.names[node]) == diagram.dag.leads(child, node)
   } by {
@@ -72,7 +67,6 @@ proof fn same_path(diagram: Diagram, names: [Text], nodes: [Size], given: [Str],
   claim diagram.is_path(names) == rule.is_path(diagram.dag, nodes)
   claim diagram.is_open(names, given) == rule.is_open(diagram.dag, nodes, fixed)
 
-  prove every at in 0..nodes.size { diagram.nodes.get(names[at]) == nodes[at] }
   prove every at in 0..nodes.size {
     diagram.dag.leads_into(nodes[at], fixed)
       == any name in given { diagram.leads_to(names[at], name) }
@@ -199,7 +193,6 @@ proof fn same_candidates(diagram: Diagram, cause: Text, effect: Text, study: Stu
         and (diagram.leads_to(diagram.names[node], cause)
           or diagram.leads_to(diagram.names[node], effect)))
   } by {
-    same_descendants(diagram, study.cause, node)
     same_descendants(diagram, node, study.cause)
     same_descendants(diagram, node, study.effect)
   }
@@ -292,9 +285,6 @@ proof fn same_needs(
   } by {
     smaller = diagram.marked(kept)
     same_blocking(diagram, cause, effect, kept, study, smaller)
-    prove rule.is_subset(smaller, set)
-      and set[diagram.nodes[dropped]]
-      and not smaller[diagram.nodes[dropped]]
   }
 }
 

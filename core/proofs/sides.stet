@@ -59,9 +59,6 @@ proof fn stays_on_its_side(
     parent = min(before, here)
     child = max(before, here)
     if scope.is_relevant[child] { ancestors_are_relevant(dag, scope, parent, child) }
-    prove every member in 0..cut.size {
-      if cut[member] and dag.leads(before, member) { scope.is_relevant[before] }
-    }
   }
 }
 
@@ -228,7 +225,6 @@ proof fn blocking_separates(dag: Dag, scope: Scope, fixed: [Bool]) {
     }
   }
 
-  prove gates.are_behind(dag, cause, fixed)
   arriving_reaches(dag, gates, [cause], cause, cause, true)
   prove every path: List<Size> { not arrives(dag, gates, path, cause, scope.effect, true) } by {
     allows_open_back_doors(dag, gates, cause, scope.effect, fixed, path)
