@@ -15,6 +15,10 @@
 5. No member can be dropped from a suggested adjustment.
 6. I'm only told that no adjustment exists if none does.
 7. A loop of arrows, or a name that the diagram doesn't have, is refused and never guessed at.
+8. A diagram has just the arrows, variables and unmeasured variables that I gave, and an answer shows
+   them with my names and directions.
+9. A listing has every path that I asked for, once, and no other. `independent_of` leaves nothing out.
+10. No input makes a call panic or run forever.
 
 ## Other rules
 - Names are compared exactly, so `age` and `Age` are two variables. Lists of names come back sorted by
@@ -22,6 +26,7 @@
 - An arrow that's drawn twice counts once, and so does a name that's repeated in one list.
 - A name that's listed as unmeasured has to appear elsewhere in the diagram, so that a misspelling
   can't leave the real variable measured.
+- If the arrows form several loops, the refusal shows one of them, which may not be the shortest.
 - A quoted name can't be empty, or hold a double quote or a line break. `Diagram.new` takes any name.
 - If either side of a question is empty, the verdict is independent.
 - Being unmeasured only keeps a variable out of adjustment sets. It can still be given in any other

@@ -68,27 +68,58 @@ unmeasured variables. A name has letters or digits in any script, `_` and `.`. P
 double quotes. For a hidden common cause, give it a name and list it as unmeasured.
 
 ## What's proved
-These hold for every diagram. core/rule.stet defines a path, and when one is open.
-- A verdict of possible dependence comes with a path between the two sides that repeats no variable,
-  and is open under the given set.
-- After a verdict of independence, no such path exists. Nor does one lead to anything that
-  `independent_of` returns.
+The claims are on the calls in causal.stet, in terms of the names that you gave. core/meaning.stet
+defines a path, when one is open, and a valid adjustment. They hold for every diagram.
+
+**The diagram**
+- It has exactly the variables, arrows and unmeasured variables that `Diagram.new` was given, and
+  `variables()`, `arrows()` and `unmeasured()` return just those.
+- `Diagram.new` refuses a loop of arrows or an unknown unmeasured name, and nothing else. The loop
+  that it shows is really there. `Diagram.parse` does all the same with what it has read.
+
+**Every question**
+- It's refused exactly when it has an unknown name or gives a variable two roles, and the refusal
+  names such a variable.
+- Each path in an answer repeats no variable, and shows each arrow the way that it was drawn.
+
+**Independence**
+- A verdict of possible dependence comes with a path between the two sides that's open under the
+  given set. After a verdict of independence, no such path exists.
+- `independent_of` returns exactly the variables that aren't given and that no open path reaches.
+
+**Listings**
+- `open_paths` lists every open path between its two variables, once each, and nothing else.
+- `open_back_doors` does the same for the open paths that enter the cause from behind. So if it's
+  empty, the given set blocks them all. That isn't yet a valid adjustment, since the set may have
+  something that the cause affects: `check_adjustment` decides that.
+- `first_items` only returns fewer than you asked for if those are all that are left.
+
+**Adjustment**
 - A proposed set is accepted exactly when it blocks every path that enters the cause from behind, and
-  has nothing that's unmeasured or that the cause affects. The reason for a refusal is true.
+  has nothing that's unmeasured or that the cause affects. The reason for a refusal is true, and is
+  the first kind that applies.
 - A suggested set meets those same conditions. If any of its members are dropped, one of those paths
   is open.
-- `:impossible` is only returned if no set meets them, and its path is open under the set that comes
-  with it.
-- A listing only has open paths between its two variables.
+- `:impossible` is only returned if no set meets them. Its set is exactly the measured ancestors of
+  the cause or the effect, apart from those two and what the cause affects, and its path enters the
+  cause from behind and is open under that set.
 
-The proofs are about variables by number, and about calls that return. Sizes and indexes that
-aren't proved are checked at run time.
+**Panics and endless loops**
+- Each of the package's calls ends without a panic, whatever it's given, if memory doesn't run out.
+
+The proofs stop at the diagram: none says that a text was read as you meant it. For a listing they
+cover `next` and `first_items`, and the other ways to go through one, such as `.list()`, are Stet's
+own loops over `next`. They assume the claims of Stet's libraries. No rule relies on a check at run
+time, except that an `OpenPath` you build yourself must have one more variable than directions.
 
 ## What's only tested
-- Reading text, building the diagram, turning names into numbers and back, and refusing bad input.
-- That a path is a shortest one, and that `independent_of` leaves nothing out.
-- That a listing has every open path, once and in order, and `open_back_doors` has only back doors.
-- That calls finish, and quickly. test/large.stet has diagrams of up to 400,000 variables.
+- That reading a text keeps every variable, arrow, direction and unmeasured name, and which texts
+  are refused. Random diagrams are written out with odd names, chains, comments and spacing, and
+  read back.
+- That a path is a shortest one, and that a listing comes shortest first.
+- That lists of names or arrows are sorted and have no repeats.
+- Which minimal set is suggested, and how paths and problems print.
+- That calls are quick. test/large.stet has diagrams of up to 400,000 variables.
 
-The tests compare answers with a model that lists and judges every path. They try every way to draw
-arrows among five variables, and random diagrams of up to nine.
+The tests also compare answers with a model that lists and judges every path. They try every way to
+draw arrows among five variables, and random diagrams of up to nine.

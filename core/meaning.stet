@@ -3,7 +3,7 @@
 
 part of causal
 
-// Only these three look inside a Diagram. `Diagram.new` claims that they say what it was given.
+// The rules below rest on these three. `Diagram.new` claims that they say what it was given.
 
 pub spec fn Diagram.has_variable(self, name: Text) -> Bool { @nodes.has(name) }
 

@@ -1,5 +1,6 @@
-// The rule of d-separation, in SPEC.md's terms. The claims in the other modules are stated with
-// these definitions, which are never compiled and share nothing with the searches.
+// The rule of d-separation, for nodes by number. The searches' claims are stated with these
+// definitions, which are never compiled and share nothing with the searches. meaning.stet has the
+// rule by name, and proofs/meaning.stet shows that the two agree.
 
 import ./dag { Dag }
 

@@ -1,3 +1,5 @@
+// Why the rule by name and the rule by number agree.
+
 part of causal
 
 // Along a chain of arrows, the variables' numbers only grow.
