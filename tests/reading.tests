@@ -105,3 +105,8 @@ test "a name in quotes is kept exactly" (middle: Text) {
   model = Model { names: ["x", name], arrows: [(name, "x")], unmeasured: [name] }
   expect_same(Diagram.parse("x <- \"{name}\"\nunmeasured: \"{name}\""), model)
 }
+
+test "a # in a name doesn't hide the rest of its line" {
+  text = each("x <- Visit#1 -> y; x -> y", "x <- Visit# -> y; x -> y", "a; b; unmeasured: a#1, b")
+  expect Diagram.parse(text) fails :syntax(_)
+}
