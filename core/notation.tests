@@ -30,6 +30,33 @@ test "a mistyped arrow is never read as something else" {
   expect parse("a{arrow}b") fails ParseError { .. }
 }
 
+// Calls `check` with every character, apart from those in `except`.
+fn each_char<E>(except: Str, check: fn(Char) fails E) fails E {
+  for code in 0..=0x10ffff {
+    if Char.of(u32(code)) is some(c) and not except.chars.has(c) { check(c) }
+  }
+}
+
+fn expect_read_or_refused(text: Str, meant: Drawing) {
+  drawing = parse(text) catch _ { return }
+  expect drawing == meant
+}
+
+test "a name that's missing its quotes is read whole or refused" {
+  set_time_limit(120s)
+
+  // These are written between names, so they can't be told from a part of one.
+  each_char(except: " \t\r\n;,", c => {
+    for name in ["a{c}b", "a{c}"] {
+      chain = Drawing { arrows: [(name, "x"), (name, "y")], variables: ["x"] }
+      expect_read_or_refused("x <- {name} -> y", chain)
+      expect_read_or_refused("{name} <- x", Drawing { arrows: [("x", name)], variables: [name] })
+      expect_read_or_refused("{name}; x", Drawing { variables: [name, "x"] })
+      expect_read_or_refused("unmeasured: {name}, u", Drawing { unmeasured: [name, "u"] })
+    }
+  })
+}
+
 test "a refusal says where and why" {
   expect refusal("a -> b\nb ->\nc") == "2:5 expected a variable's name"
   expect refusal("a -> \"b\nc\"") == "1:8 expected a closing quote"
