@@ -28,6 +28,8 @@
   can't leave the real variable measured.
 - If the arrows form several loops, the refusal shows one of them, which may not be the shortest.
 - A quoted name can't be empty, or hold a double quote or a line break. `Diagram.new` takes any name.
+- A `#` that touches an unquoted name is refused if it could be a part of that name, as in `Visit#1`
+  or `Visit# -> y`. After a space it always starts a comment, even in `Visit #1`.
 - If either side of a question is empty, the verdict is independent.
 - Being unmeasured only keeps a variable out of adjustment sets. It can still be given in any other
   question, and can be the cause or the effect.

@@ -86,7 +86,20 @@ fn read_name(edit scanner: Scanner) -> Text fails ParseError {
 
   if name.is_empty() { fail scanner.error("expected a variable's name") }
   if is_quoted and not scanner.eat("\"") { fail scanner.error("expected a closing quote") }
+
+  // To read this as a comment would lose the rest of the line without a word.
+  if not is_quoted and scanner.rest.strip_prefix("#") is some(rest) and could_follow_name(rest) {
+    fail scanner.error("expected a space before a comment, or quotes around a name that has a #")
+  }
+
   name
+}
+
+// Whether the text after a `#` reads as more of a statement, as in `Visit#1` or `Visit# -> y`.
+fn could_follow_name(rest: Str) -> Bool {
+  next = rest.get(0) else return false
+  if not blank.has(next) { return not line_end.has(next) }
+  ["->", "<-", ",", ";"].any(token => rest.trim_start_chars(blank).starts_with(token))
 }
 
 // Symbols need quotes, so that a mistyped arrow can't pass as part of a name.

@@ -15,6 +15,11 @@ test "statements end at a line break, a semicolon or a comment" {
   expect drawing.unmeasured == ["a", "c"]
 }
 
+test "a comment can touch a name, if it couldn't be a part of it" {
+  text = each("a -> b#", "a -> b#\n", "a -> b# note", "a -> b #1 -> c", `a -> "b"#1 -> c`)
+  expect parse(text).arrows == [("a", "b")]
+}
+
 expect parse("") == Drawing {}
 expect parse("  \n ") == Drawing {}
 
@@ -65,6 +70,8 @@ test "a refusal says where and why" {
   expect refusal("unmeasured: a,") == "1:15 expected a variable's name"
   expect refusal("a <-> b")
     == "1:3 in place of a <-> b, write a <- u -> b, and list u as unmeasured"
+  expect refusal("Visit#1 -> y")
+    == "1:6 expected a space before a comment, or quotes around a name that has a #"
   expect refusal("heart disease")
     == "1:7 expected -> or <-, or quotes around a name that has spaces or symbols"
 }
