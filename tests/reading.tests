@@ -110,3 +110,7 @@ test "a # in a name doesn't hide the rest of its line" {
   text = each("x <- Visit#1 -> y; x -> y", "x <- Visit# -> y; x -> y", "a; b; unmeasured: a#1, b")
   expect Diagram.parse(text) fails :syntax(_)
 }
+
+test "a comment doesn't hide what an editor shows as the next line" {
+  expect Diagram.parse("x -> y\n# common causes\u{2028}x <- c -> y") fails :syntax(_)
+}
