@@ -62,6 +62,23 @@ test "a name that's missing its quotes is read whole or refused" {
   })
 }
 
+// Unicode requires a new line after each of these too.
+const other_line_breaks = "\u{b}\u{c}\u{85}\u{2028}\u{2029}"
+
+test "a comment hides the rest of its line, and never a line after it" {
+  set_time_limit(120s)
+  each_char(except: "", c => {
+    text = "# note{c}a -> b"
+    if c is '\n' | '\r' {
+      expect parse(text).arrows == [("a", "b")]
+    } else if other_line_breaks.chars.has(c) {
+      expect parse(text) fails ParseError { .. }
+    } else {
+      expect parse(text) == Drawing {}
+    }
+  })
+}
+
 test "a refusal says where and why" {
   expect refusal("a -> b\nb ->\nc") == "2:5 expected a variable's name"
   expect refusal("a -> \"b\nc\"") == "1:8 expected a closing quote"
