@@ -27,7 +27,9 @@
 - A name that's listed as unmeasured has to appear elsewhere in the diagram, so that a misspelling
   can't leave the real variable measured.
 - If the arrows form several loops, the refusal shows one of them, which may not be the shortest.
-- A quoted name can't be empty, or hold a double quote or a line break. `Diagram.new` takes any name.
+- A line ends with LF, CR or CR LF. Unicode's other line breaks, such as U+2028, are refused outside
+  quotes, even in a comment.
+- A quoted name can't be empty, or hold a double quote, LF or CR. `Diagram.new` takes any name.
 - A `#` that touches an unquoted name is refused if it could be a part of that name, as in `Visit#1`
   or `Visit# -> y`. After a space it always starts a comment, even in `Visit #1`.
 - If either side of a question is empty, the verdict is independent.

@@ -26,7 +26,7 @@ pub fn parse(text: Str) -> Drawing fails ParseError {
     decreases scanner.remaining()
 
     if eat(edit scanner, "#") {
-      _ = scanner.eat_until_one_of(line_end)
+      skip_comment(edit scanner)
     } else if is_at_statement_end(scanner) {
       _ = scanner.next()
     } else {
@@ -35,6 +35,15 @@ pub fn parse(text: Str) -> Drawing fails ParseError {
   }
 
   drawing
+}
+
+// Editors disagree on whether Unicode's rarer line breaks end a line, so what follows one could be
+// meant as arrows or as more of the comment.
+fn skip_comment(edit scanner: Scanner) fails ParseError {
+  claim scanner.remaining() <= old scanner.remaining()
+
+  _ = scanner.eat_chars_while(c => c is not '\n'..='\r' | '\u{85}' | '\u{2028}' | '\u{2029}')
+  if not is_at_statement_end(scanner) { fail scanner.error("expected an ordinary line break") }
 }
 
 fn read_statement(edit scanner: Scanner, edit drawing: Drawing) fails ParseError {

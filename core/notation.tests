@@ -89,6 +89,7 @@ test "a refusal says where and why" {
     == "1:3 in place of a <-> b, write a <- u -> b, and list u as unmeasured"
   expect refusal("Visit#1 -> y")
     == "1:6 expected a space before a comment, or quotes around a name that has a #"
+  expect refusal("# note\u{2028}a") == "1:7 expected an ordinary line break"
   expect refusal("heart disease")
     == "1:7 expected -> or <-, or quotes around a name that has spaces or symbols"
 }
