@@ -32,6 +32,8 @@
 - A quoted name can't be empty, or hold a double quote, LF or CR. `Diagram.new` takes any name.
 - A `#` that touches an unquoted name is refused if it could be a part of that name, as in `Visit#1`
   or `Visit# -> y`. After a space it always starts a comment, even in `Visit #1`.
+- A path or a loop prints as it would be written in a diagram, with quotes around a name that needs
+  them. A double quote inside a name is printed twice.
 - If either side of a question is empty, the verdict is independent.
 - Being unmeasured only keeps a variable out of adjustment sets. It can still be given in any other
   question, and can be the cause or the effect.

@@ -30,7 +30,10 @@ pub data SyntaxError { line: Int, column: Int, message: Text }
 Problem is Shown {
   fn text(self) -> Text {
     match self {
-      :cycle(names) => "the arrows form a loop: {(names + names.first_items(1)).join(" -> ")}"
+      :cycle(names) => {
+        around = (names + names.first_items(1)).map(name => notation.write_name(name))
+        "the arrows form a loop: {around.join(" -> ")}"
+      }
       :unknown_variable(name) => "the diagram has no variable named \"{name}\""
       :two_roles(name) => "\"{name}\" can't have two roles in one question"
       :syntax(error) => "line {error.line}, column {error.column}: {error.message}"
@@ -150,14 +153,17 @@ pub table Direction | arrow: Str {
 }
 
 // A route along arrows, in either direction, that repeats no variable. `directions[i]` is that of
-// the arrow between `variables[i]` and `variables[i + 1]`. It prints as `a <- b -> c`.
+// the arrow between `variables[i]` and `variables[i + 1]`. It prints as `a <- b -> "c d"`.
 pub data OpenPath { variables: List<Text>, directions: List<Direction> }
   where variables.size == directions.size + 1
 
 OpenPath is Shown {
   fn text(self) -> Text {
-    var text = copy @variables[0]
-    for at, direction in @directions { text.add(" {direction.arrow} {@variables[at + 1]}") }
+    var text = notation.write_name(@variables[0])
+    for at, direction in @directions {
+      text.add(" {direction.arrow} {notation.write_name(@variables[at + 1])}")
+    }
+
     text
   }
 }

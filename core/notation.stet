@@ -1,4 +1,4 @@
-// Reads the text of a diagram:
+// Reads the text of a diagram, and writes names for one:
 //
 //     # A comment runs to the end of its line.
 //     Exercise <- Age -> "Heart disease"
@@ -109,6 +109,13 @@ fn could_follow_name(rest: Str) -> Bool {
   next = rest.get(0) else return false
   if not blank.has(next) { return not line_end.has(next) }
   ["->", "<-", ",", ";"].any(token => rest.trim_start_chars(blank).starts_with(token))
+}
+
+// Returns a name as a diagram's text would have it. No text can hold a name that has a quote, so
+// that's doubled, which keeps it from looking like the name's end.
+pub fn write_name(name: Str) -> Text {
+  if not name.is_empty() and name.chars.all(is_name_char) { return name }
+  "\"{name.replace("\"", "\"\"")}\""
 }
 
 // Symbols need quotes, so that a mistyped arrow can't pass as part of a name.

@@ -9,6 +9,12 @@ test "an arrow in a name isn't printed as one of the diagram's" {
     and "{problem}" == `the arrows form a loop: "a -> b" -> "a -> b"`
 }
 
+test "only a name that needs quotes is printed in them" {
+  variables: List<Text> = ["Größe_2.b", "Heart disease", `5" nail`, ""]
+  path = OpenPath { variables, directions: [:forward, :backward, :forward] }
+  expect "{path}" == `Größe_2.b -> "Heart disease" <- "5"" nail" -> ""`
+}
+
 table Piece | text: Str {
   letter    | "é"
   keyword   | "unmeasured"
