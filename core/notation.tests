@@ -94,6 +94,8 @@ test "a refusal says where and why" {
     == "1:7 expected -> or <-, or quotes around a name that has spaces or symbols"
 }
 
+expect refusal("a -> b\rc -> d\re ->\r") == "3:5 expected a variable's name"
+
 table Piece | text: Str {
   name      | "é"
   keyword   | "unmeasured:"
