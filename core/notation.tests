@@ -96,6 +96,19 @@ test "a refusal says where and why" {
 
 expect refusal("a -> b\rc -> d\re ->\r") == "3:5 expected a variable's name"
 
+table Line | text: Str {
+  lf       | "é -> b\n"
+  cr       | "é -> b\r"
+  cr_lf    | "é -> b\r\n"
+  comment  | "# note\r"
+  empty    | "\r"
+}
+
+test "a refusal counts lines and characters, however the lines end" (lines: List<Line>) {
+  text = each("", "\u{feff}") + lines.map(line => line.text).join("") + "é -> ?"
+  expect refusal(text) == "{lines.size + 1}:6 expected a variable's name"
+}
+
 table Piece | text: Str {
   name      | "é"
   keyword   | "unmeasured:"
