@@ -16,12 +16,13 @@ pub data Drawing {
 }
 
 const blank = ascii_set(" \t")
-const line_end = ascii_set("\r\n")
-const quote_or_line_end = ascii_set("\"\r\n")
+const quote_or_line_end = ascii_set("\"\n")
 const byte_order_mark = "\u{feff}"
 
 pub fn parse(text: Str) -> Drawing fails ParseError {
-  var drawing = Drawing {}, scanner = scan.new(text.trim_prefix(byte_order_mark))
+  // A scanner only counts LF when it says which line an error is on.
+  lines = text.trim_prefix(byte_order_mark).replace("\r\n", "\n").replace("\r", "\n")
+  var drawing = Drawing {}, scanner = scan.new(lines)
   while not scanner.is_at_end() {
     decreases scanner.remaining()
 
@@ -42,7 +43,7 @@ pub fn parse(text: Str) -> Drawing fails ParseError {
 fn skip_comment(edit scanner: Scanner) fails ParseError {
   claim scanner.remaining() <= old scanner.remaining()
 
-  _ = scanner.eat_chars_while(c => c is not '\n'..='\r' | '\u{85}' | '\u{2028}' | '\u{2029}')
+  _ = scanner.eat_chars_while(c => c is not '\n'..='\u{c}' | '\u{85}' | '\u{2028}' | '\u{2029}')
   if not is_at_statement_end(scanner) { fail scanner.error("expected an ordinary line break") }
 }
 
@@ -107,7 +108,7 @@ fn read_name(edit scanner: Scanner) -> Text fails ParseError {
 // Whether the text after a `#` reads as more of a statement, as in `Visit#1` or `Visit# -> y`.
 fn could_follow_name(rest: Str) -> Bool {
   next = rest.get(0) else return false
-  if not blank.has(next) { return not line_end.has(next) }
+  if not blank.has(next) { return next != '\n' }
   ["->", "<-", ",", ";"].any(token => rest.trim_start_chars(blank).starts_with(token))
 }
 
@@ -135,5 +136,5 @@ fn eat(edit scanner: Scanner, token: Str) -> Bool {
 
 fn is_at_statement_end(scanner: Scanner) -> Bool {
   next = scanner.peek_byte() else return true
-  next is '\r' | '\n' | ';' | '#'
+  next is '\n' | ';' | '#'
 }
