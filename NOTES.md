@@ -3,9 +3,19 @@
 ## Open questions
 - **Should a proposed set be refused for any member that the cause affects?** SPEC.md asks that of
   suggestions, and doesn't say how proposals are judged. They're held to the same rule, the back-door
-  criterion, though a few such sets would do no harm.
+  criterion, though a few such sets would do no harm, such as `side` in `side <- x -> y`.
 - **Does "any query" cover one that names a variable in two roles?** The rule is only defined for
   sets that don't overlap, so such a query is refused, with the variable's name.
+- **Should two names that look the same be refused?** `ö` can be one character or two, and a diagram
+  that mixes them has two variables, as it does for `age` and `Age`. A common cause that's split this
+  way goes unnoticed, and the answer is that there's nothing to adjust for. Names are compared
+  exactly, to match the caller's data. The alternative is to refuse a diagram that has such a pair.
+- **Should an adjustment be refused if the cause or the effect is unmeasured?** A set is still
+  suggested or accepted, though nobody could estimate the effect with it. SPEC.md only asks that the
+  set's members are measured.
+- **Do listings have to be quick for paths of thousands of arrows?** Their time can grow with the
+  square of a path's length (README.md has timings). That suits diagrams that are drawn by hand, but
+  a long generated time series would need a different method.
 
 ## Rules that must always hold
 1. If I'm told that variables are independent, no path between them is open.

@@ -53,7 +53,8 @@ roles, or a text can't be read.
 
 A verdict, a check or a suggestion takes time in proportion to the diagram's size. There can be
 exponentially many open paths, so they're found one at a time, and each costs up to a search for each
-of its variables. Take `.first_items(10)` of them, or `.list()` if the diagram is small.
+of its variables. Take `.first_items(10)` of them, or `.list()` if the diagram is small. Very long
+paths are slow: ten with 1,000 arrows each took 0.2 s, and ten with 10,000 took about 15 s.
 
 ## Writing a diagram
 ```text
@@ -65,7 +66,8 @@ unmeasured: Genes, Age
 ```
 Each line, or part between semicolons, is a chain of arrows, a variable by itself, or a list of
 unmeasured variables. A name has letters or digits in any script, `_` and `.`. Put any other name in
-double quotes. For a hidden common cause, give it a name and list it as unmeasured.
+double quotes. For a hidden common cause, give it a name and list it as unmeasured. Each new spelling
+of a name is a new variable, so look over `variables()` for mistakes.
 
 ## What's proved
 The claims are on the calls in causal.stet, in terms of the names that you gave. core/meaning.stet
@@ -105,21 +107,26 @@ defines a path, when one is open, and a valid adjustment. They hold for every di
   cause from behind and is open under that set.
 
 **Panics and endless loops**
-- Each of the package's calls ends without a panic, whatever it's given, if memory doesn't run out.
+- Each of the package's calls ends without a panic, if memory doesn't run out. Your own code can
+  still panic, by passing `first_items` a negative count, or by building an `OpenPath` that doesn't
+  have one more variable than directions.
+- To rely on this in your own proofs, write `claim never panics` on the function that makes the
+  calls. A `must not panic` line in your file is rejected.
 
 The proofs stop at the diagram: none says that a text was read as you meant it. For a listing they
 cover `next` and `first_items`, and the other ways to go through one, such as `.list()`, are Stet's
-own loops over `next`. They assume the claims of Stet's libraries. No rule relies on a check at run
-time, except that an `OpenPath` you build yourself must have one more variable than directions.
+own loops over `next`. They assume the claims of Stet's libraries.
 
 ## What's only tested
 - That reading a text keeps every variable, arrow, direction and unmeasured name, and which texts
   are refused. Random diagrams are written out with odd names, chains, comments and spacing, and
-  read back.
+  read back. Every character is tried in an unquoted name and in a comment.
 - That a path is a shortest one, and that a listing comes shortest first.
 - That lists of names or arrows are sorted and have no repeats.
-- Which minimal set is suggested, and how paths and problems print.
-- That calls are quick. test/large.stet has diagrams of up to 400,000 variables.
+- Which minimal set is suggested.
+- How paths and problems print. Paths and loops with odd names are printed and read back.
+- That calls are quick. test/large.stet has diagrams of up to 400,000 variables, but it lists no long
+  path that has many side branches, which is the slow case.
 
 The tests also compare answers with a model that lists and judges every path. They try every way to
 draw arrows among five variables, and random diagrams of up to nine.

@@ -1,5 +1,6 @@
 // Runs every call on diagrams that are far larger than anyone draws. A call that recursed, or that
-// took quadratic time, wouldn't finish.
+// took quadratic time, wouldn't finish. A listing does take quadratic time on a long path that has
+// many side branches, as README.md says, so there's none here.
 import causal { Diagram }
 
 const count = 200_000
