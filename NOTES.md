@@ -1,38 +1,29 @@
 # Notes
 
 ## Open questions
-- **Should a proposed set be refused for any member that the cause affects?** SPEC.md asks that of
-  suggestions, and doesn't say how proposals are judged. They're held to the same rule, the back-door
-  criterion, though a few such sets would do no harm, such as `side` in `side <- x -> y`.
-- **Does "any query" cover one that names a variable in two roles?** The rule is only defined for
-  sets that don't overlap, so such a query is refused, with the variable's name.
-- **Should two names that look the same be refused?** `ö` can be one character or two, and a diagram
-  that mixes them has two variables, as it does for `age` and `Age`. A common cause that's split this
-  way goes unnoticed, and the answer is that there's nothing to adjust for. Names are compared
-  exactly, to match the caller's data. The alternative is to refuse a diagram that has such a pair.
-- **Should an adjustment be refused if the cause or the effect is unmeasured?** A set is still
-  suggested or accepted, though nobody could estimate the effect with it. SPEC.md only asks that the
-  set's members are measured.
-- **Do listings have to be quick for paths of thousands of arrows?** Their time can grow with the
-  square of a path's length (README.md has timings). That suits diagrams that are drawn by hand, but
-  a long generated time series would need a different method.
+None.
 
 ## Rules that must always hold
 1. If I'm told that variables are independent, no path between them is open.
 2. If I'm told that they may be dependent, I'm shown a path that's open under the set that I gave.
-3. An adjustment that's suggested or accepted blocks every path that enters the cause from behind.
+3. An adjustment that's offered or accepted blocks every path that enters the cause from behind.
 4. It includes nothing that the cause affects, and nothing that I haven't measured.
-5. No member can be dropped from a suggested adjustment.
-6. I'm only told that no adjustment exists if none does.
+5. No member can be dropped from a suggested adjustment, apart from those that I required.
+6. I'm only told that it's impossible if no set works: none is valid and meets my conditions.
 7. A loop of arrows, or a name that the diagram doesn't have, is refused and never guessed at.
 8. A diagram has just the arrows, variables and unmeasured variables that I gave, and an answer shows
    them with my names and directions.
 9. A listing has every path that I asked for, once, and no other. `independent_of` leaves nothing out.
 10. No input makes a call panic or run forever.
+11. Every set that I'm offered has all that I required, and nothing that I ruled out.
+12. The alternatives are exactly the minimal sets, each once.
+13. No set that works costs less than the one that I'm told is cheapest.
 
 ## Other rules
-- Names are compared exactly, so `age` and `Age` are two variables. Lists of names come back sorted by
-  their bytes.
+- Names are compared exactly, so `age` and `Age` are two variables, and so are two encodings of `ö`.
+  Lists of names come back sorted by their bytes.
+- A question that gives a variable two roles is refused. The cause, the effect, the required variables
+  and the ruled-out ones are four roles. Having a cost isn't one.
 - An arrow that's drawn twice counts once, and so does a name that's repeated in one list.
 - A name that's listed as unmeasured has to appear elsewhere in the diagram, so that a misspelling
   can't leave the real variable measured.
@@ -48,6 +39,23 @@
 - Being unmeasured only keeps a variable out of adjustment sets. It can still be given in any other
   question, and can be the cause or the effect.
 - An adjustment is for the total effect of one cause on one effect.
+- A proposed set is refused for any member that the cause affects, even one that would do no harm,
+  such as `side` in `side <- x -> y`.
 - A proposed set's flaws are reported one at a time: an affected member first, then an open path, and
   then an unmeasured member.
 - Among minimal sets, the suggestion leans toward variables that are nearer the effect.
+- A required variable is held fixed like any member, so it can open a path that others must block.
+- Requiring a variable that the cause affects, or one that's unmeasured, is refused. Ruling it out, or
+  giving it a cost, is allowed.
+- A question's mistakes are reported one at a time: an unknown name or two roles first, then a required
+  variable that's affected, then one that's unmeasured, and then the first bad cost. A bad cost is
+  refused even if no set works, or its variable can't be a member.
+- If no set works, the set that's shown has the required variables, and each ancestor of those, the
+  cause or the effect that could be adjusted for and isn't ruled out.
+- The order of the alternatives doesn't depend on the order of the arrows or names that were given.
+- A cost is from 1 to 1,000,000,000, and is 1 if it's left out. One that's given twice counts once, and
+  two different ones are refused. A total counts the required members.
+- Among equally cheap sets, the cheapest is the one nearest the effect: given it and the cause, the
+  effect is independent of the others' remaining members.
+- With 1,000 variables and 3,000 arrows, the cheapest and the first ten alternatives each take under
+  two seconds. Listing very long paths may be slow.

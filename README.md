@@ -69,6 +69,12 @@ unmeasured variables. A name has letters or digits in any script, `_` and `.`. P
 double quotes. For a hidden common cause, give it a name and list it as unmeasured. Each new spelling
 of a name is a new variable, so look over `variables()` for mistakes.
 
+Two slips can hide a common cause, and neither is refused:
+- Names are compared exactly, so two encodings of a name are two variables, even if they look the same.
+  For example, `ö` can be one character, or an `o` and a combining mark.
+- `Visit #1` without quotes is the variable `Visit` and then a comment, which hides the rest of the
+  line. Write `"Visit #1"`.
+
 ## What's proved
 The claims are on the calls in causal.stet, in terms of the names that you gave. core/meaning.stet
 defines a path, when one is open, and a valid adjustment. They hold for every diagram.
