@@ -9,6 +9,7 @@ must not panic
 part core/meaning, core/proofs/meaning
 
 import ./core/adjustment { Study }
+import ./core/alternatives { Alternatives }
 import ./core/dag { Dag }
 import ./core/gates { Gates, allows_open_back_doors }
 import ./core/listing { Listing, is_wanted }
@@ -21,7 +22,9 @@ import ./core/search
 pub type Problem =
   | cycle(List<Text>)  // Each of these variables causes the next, and the last causes the first.
   | unknown_variable(Text)
-  | two_roles(Text)  // A question has this variable on both sides, or on one side and held fixed.
+  | two_roles(Text)          // Such as on both sides of a question, or both required and ruled out.
+  | required_affected(Text)  // This variable is required, but the cause affects it.
+  | required_unmeasured(Text)
   | syntax(SyntaxError)
 
 // Lines and columns count from 1.
@@ -36,6 +39,8 @@ Problem is Shown {
       }
       :unknown_variable(name) => "the diagram has no variable named \"{name}\""
       :two_roles(name) => "\"{name}\" can't have two roles in one question"
+      :required_affected(name) => "\"{name}\" can't be required, because the cause affects it"
+      :required_unmeasured(name) => "\"{name}\" can't be required, because it's unmeasured"
       :syntax(error) => "line {error.line}, column {error.column}: {error.message}"
     }
   }
@@ -391,66 +396,120 @@ pub type Adjustment =
   | minimal(List<Text>)  // The names are sorted. If there are none, there's no need to adjust.
   | impossible(Obstacle)
 
-// `given` has every measured ancestor of the cause or the effect that could be adjusted for, and
-// `path` enters the cause from behind and is open even so. Any other choice of such variables
-// leaves some path open too.
+// `given` has the required variables, and every ancestor of those, the cause or the effect that
+// could be adjusted for and isn't ruled out. `path` enters the cause from behind and is open even
+// so. Any other choice of variables that meets the conditions leaves some path open too.
 pub data Obstacle { given: List<Text>, path: OpenPath }
 
 // Finds measured variables that block every path into `cause` from behind, and that it doesn't
-// affect. None of them can be dropped, though a different set may be smaller.
-pub fn Diagram.find_adjustment(self, cause: Str, effect: Str) -> Adjustment fails Problem {
+// affect. They include all of `required` and none of `ruled_out`. None of the others can be
+// dropped, though a different set may be smaller.
+pub fn Diagram.find_adjustment(
+  self,
+  cause: Str,
+  effect: Str,
+  required: [Str] = [],
+  ruled_out: [Str] = [],
+) -> Adjustment fails Problem {
+  spec question = Question { cause, effect, required, ruled_out }
+
   claim terminates
-  claim succeeds == @can_answer([[cause], [effect]])
-  claim if fails problem { problem.is_in_question(self, [[cause], [effect]]) }
+  claim succeeds == @accepts(question)
+  claim if fails problem { problem.is_in_conditions(self, question) }
   claim if succeeds and result is :minimal(members) {
-    @is_adjustment(cause, effect, members) and @needs_every_member(cause, effect, members)
+    @is_minimal(question, members)
+      and if required.is_empty() { @needs_every_member(cause, effect, members) }
   }
 
-  claim if succeeds and result is :impossible(_) {
-    every members: List<Text> { not @is_adjustment(cause, effect, members) }
-  }
+  claim if succeeds and result is :impossible(obstacle) { @is_impossible(question, obstacle) }
 
-  claim if succeeds and result is :impossible(obstacle) {
-    @is_open_back_door(obstacle.path.variables, cause, effect, obstacle.given)
-      and @agrees_with(obstacle.path)
-      and every name: Text {
-        obstacle.given.has(name)
-          == (@can_adjust_for(cause, effect, name)
-            and (@leads_to(name, cause) or @leads_to(name, effect)))
-      }
-  }
-
-  @check_roles([[cause], [effect]])
-  study = @study(cause, effect)
+  study = @checked_study(cause, effect, required, ruled_out)
   match adjustment.find_minimal(@dag, study) {
-    :minimal(set) => {
-      members = @names_in(set)
-      proof same_adjustment(self, cause, effect, members, study, set)
-      proof same_needs(self, cause, effect, members, study, set)
-      :minimal(members)
-    }
-    :impossible(set, nodes) => {
-      given = @names_in(set)
-      path = @named_path(nodes)
-      proof same_back_door(self, path.variables, nodes, cause, effect, given, study, set)
-      proof same_candidates(self, cause, effect, study)
-      prove every members: List<Text> { not @is_adjustment(cause, effect, members) } by {
-        if @is_adjustment(cause, effect, members) {
-          same_adjustment(self, cause, effect, members, study, @marked(members))
-        }
-      }
-
-      :impossible(Obstacle { given, path })
-    }
+    :found(set) => :minimal(@names_in(set))
+    :impossible(tried, nodes) =>
+      :impossible(Obstacle { given: @names_in(tried), path: @named_path(nodes) })
   }
 }
 
-fn Diagram.study(self, cause: Str, effect: Str) -> Study fails Problem {
+// Minimal sets, each of which is sorted. There can be exponentially many, so each is only found
+// when it's asked for. Use `first_items` or a `for` that stops, unless the diagram is small.
+pub type Adjustments { diagram: read Diagram, listing: Alternatives }
+
+pub Adjustments is Iterator {
+  fn next(edit self) -> List<Text>? {
+    claim terminates
+
+    @diagram.names_in(try @listing.next())
+  }
+}
+
+// Returns the first `count` sets, or all of them if there are fewer.
+pub fn Adjustments.first_items(take self, count: Size) -> List<List<Text>> {
+  claim terminates
+
+  var sets = List<List<Text>>()
+  while sets.size < count and @next() is some(members) { sets.push(members) }
+  sets
+}
+
+// Lists the alternatives: each set that `find_adjustment` could fairly suggest. There are none if
+// no set works. Their order doesn't depend on the order in which arrows or names were given.
+pub fn Diagram.minimal_adjustments(
+  self,
+  cause: Str,
+  effect: Str,
+  required: [Str] = [],
+  ruled_out: [Str] = [],
+) -> Adjustments fails Problem {
+  from self
+
+  spec question = Question { cause, effect, required, ruled_out }
+
+  claim terminates
+  claim succeeds == @accepts(question)
+  claim if fails problem { problem.is_in_conditions(self, question) }
+
+  study = @checked_study(cause, effect, required, ruled_out)
+  by_name = List.filled_by(@names.size, node => Size(node)).sorted_by(node => @names[node][..])
+  Adjustments { diagram: self, listing: adjustment.list_minimal(@dag, study, by_name) }
+}
+
+// Fails if a question's names or conditions have to be refused.
+fn Diagram.checked_study(self, cause: Str, effect: Str, required: [Str], ruled_out: [Str]) -> Study
+    fails Problem {
+  @check_roles([[cause], [effect], required, ruled_out])
+  study = @study(cause, effect, required, ruled_out)
+  if required.is_empty() { return study }
+
+  is_affected = @dag.descendants(study.cause)
+  for name in required {
+    if is_affected[@node_of(name)] { fail :required_affected(name) }
+  }
+
+  for name in required {
+    if not @is_measured[@node_of(name)] { fail :required_unmeasured(name) }
+  }
+
+  study
+}
+
+fn Diagram.study(
+  self,
+  cause: Str,
+  effect: Str,
+  required: [Str] = [],
+  ruled_out: [Str] = [],
+) -> Study fails Problem {
   proved require cause != effect
-  claim succeeds == (@has_variable(cause) and @has_variable(effect))
   claim if succeeds { @studies(result, cause, effect) }
 
-  Study { cause: @node_of(cause), effect: @node_of(effect), is_measured: @is_measured }
+  Study {
+    cause: @node_of(cause),
+    effect: @node_of(effect),
+    is_measured: @is_measured,
+    is_required: @set_of(required),
+    is_ruled_out: @set_of(ruled_out),
+  }
 }
 
 // Fails if two of a question's lists share a name. One list may repeat a name.

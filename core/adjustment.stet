@@ -1,16 +1,30 @@
 // Sets of nodes to adjust for, by the back-door criterion.
 
+import ./alternatives { Alternatives }
 import ./cuts { Scope, wider_blocks }
 import ./dag { Dag }
 import ./gates { Gates, Tip }
-import ./rule { blocks_back_doors, has_no_spare_member, is_in, is_open_back_door, is_path }
+import ./rule {
+  are_disjoint, blocks_back_doors, has_no_spare_member, is_in, is_open_back_door, is_path,
+  is_subset,
+}
 import ./search
 
-// An effect to estimate, and what's available to adjust for.
-pub data Study { cause: Size, effect: Size, is_measured: List<Bool> } where cause != effect
+// An effect to estimate, what's available to adjust for, and the analyst's conditions.
+pub data Study {
+  cause: Size,
+  effect: Size,
+  is_measured: List<Bool>,
+  is_required: List<Bool>,
+  is_ruled_out: List<Bool>,
+} where cause != effect
 
 pub fn Study.is_about(self, dag: Dag) -> Bool {
-  @cause < dag.size() and @effect < dag.size() and @is_measured.size == dag.size()
+  @cause < dag.size()
+    and @effect < dag.size()
+    and @is_measured.size == dag.size()
+    and @is_required.size == dag.size()
+    and @is_ruled_out.size == dag.size()
 }
 
 // The back-door criterion, for a set that has only measured nodes.
@@ -24,12 +38,40 @@ pub spec fn is_valid(dag: Dag, study: Study, set: [Bool]) -> Bool {
     and blocks_back_doors(dag, study.cause, study.effect, set)
 }
 
-// Whether a node is a measured ancestor of the cause or the effect that could be adjusted for.
+// Whether a set is valid, and meets the conditions.
+pub spec fn works(dag: Dag, study: Study, set: [Bool]) -> Bool {
+  is_valid(dag, study, set)
+    and is_subset(study.is_required, set)
+    and are_disjoint(set, study.is_ruled_out)
+}
+
+pub spec fn is_minimal(dag: Dag, study: Study, set: [Bool]) -> Bool {
+  works(dag, study, set)
+    and has_no_spare_member(dag, study.cause, study.effect, study.is_required, set)
+}
+
+// Whether a node could be adjusted for, isn't ruled out, and is the cause's, the effect's or a
+// required node's ancestor, or is required itself.
 pub spec fn is_candidate(dag: Dag, study: Study, node: Int) -> Bool {
-  (dag.leads(node, study.cause) or dag.leads(node, study.effect))
+  (dag.leads(node, study.cause)
+      or dag.leads(node, study.effect)
+      or dag.leads_into(node, study.is_required))
     and is_in(study.is_measured, node)
     and node != study.effect
     and not dag.leads(study.cause, node)
+    and not is_in(study.is_ruled_out, node)
+}
+
+// Whether each required node could be a member.
+pub spec fn Study.is_fair(self, dag: Dag) -> Bool {
+  @is_about(dag) and every node in 0..dag.size() {
+    if @is_required[node] {
+      @is_measured[node]
+        and node != @effect
+        and not dag.leads(@cause, node)
+        and not @is_ruled_out[node]
+    }
+  }
 }
 
 pub type Flaw = affected(Size) | leaves_open(List<Size>) | unmeasured(Size)
@@ -68,49 +110,65 @@ pub fn find_flaw(dag: Dag, study: Study, set: [Bool]) -> Flaw? {
 }
 
 pub type Finding =
-  | minimal(List<Bool>)
+  | found(List<Bool>)
   // The set that was tried, and a back door that it leaves open.
   | impossible(List<Bool>, List<Size>)
 
-// Returns a valid set from which nothing can be dropped, if any set is valid.
+// Whether this is a true report that no set works.
+pub spec fn is_obstacle(dag: Dag, study: Study, tried: [Bool], path: [Size]) -> Bool {
+  is_open_back_door(dag, path, study.cause, study.effect, tried)
+    and tried.size == dag.size()
+    and (every node in 0..dag.size() { tried[node] == is_candidate(dag, study, node) })
+    and every set: List<Bool> { not works(dag, study, set) }
+}
+
+// Returns a minimal set, if any set works.
 pub fn find_minimal(dag: Dag, study: Study) -> Finding {
-  require study.is_about(dag)
+  proved require study.is_fair(dag)
   claim match result {
-    :minimal(set) =>
-      is_valid(dag, study, set) and has_no_spare_member(dag, study.cause, study.effect, set)
-    :impossible(tried, path) => is_open_back_door(dag, path, study.cause, study.effect, tried)
+    :found(set) => is_minimal(dag, study, set)
+    :impossible(tried, path) => is_obstacle(dag, study, tried, path)
   }
 
-  claim if result is :impossible(_, _) {
-    every set: List<Bool> { not is_valid(dag, study, set) }
-  }
+  (scope, candidates) = narrow_down(dag, study)
+  if open_back_door(dag, study, candidates) is some(path) { return :impossible(candidates, path) }
+  :found(cuts.shrink(dag, scope, candidates))
+}
 
-  claim if result is :impossible(tried, _) {
-    tried.size == dag.size()
-      and every node in 0..dag.size() { tried[node] == is_candidate(dag, study, node) }
-  }
+// Returns a listing of the minimal sets. `order` has every node, and decides which comes first.
+pub fn list_minimal(dag: Dag, study: Study, order: [Size]) -> Alternatives {
+  from dag
 
-  scope = Scope(dag, study.cause, study.effect)
+  proved require study.is_fair(dag)
+
+  (scope, candidates) = narrow_down(dag, study)
+  Alternatives(dag, scope, candidates, order)
+}
+
+// Returns the part of the graph that matters, and the nodes in it that may be members. If any set
+// works then the set of all of those does, so there's no need to try others.
+fn narrow_down(dag: Dag, study: Study) -> (Scope, List<Bool>) {
+  proved require study.is_fair(dag)
+
+  scope = Scope(dag, study.cause, study.effect, study.is_required)
   is_affected = dag.descendants(study.cause)
-
-  // If any set is valid then this one is, so there's no need to try others.
   candidates = List.filled_by(dag.size(), node => {
     scope.is_relevant[node]
       and study.is_measured[node]
       and not is_affected[node]
       and node != study.effect
+      and not study.is_ruled_out[node]
   })
 
   prove every set: List<Bool> {
-    if is_valid(dag, study, set) {
+    if works(dag, study, set) {
       blocks_back_doors(dag, study.cause, study.effect, candidates)
     }
   } by {
     wider_blocks(dag, scope, set, candidates)
   }
 
-  if open_back_door(dag, study, candidates) is some(path) { return :impossible(candidates, path) }
-  :minimal(cuts.shrink(dag, scope, candidates))
+  (scope, candidates)
 }
 
 // Returns a shortest open path from the cause to the effect that starts against an arrow.

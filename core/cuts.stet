@@ -1,9 +1,10 @@
 // Shrinks a set that blocks every back door to a minimal one, in linear time.
 //
-// Only the arrows that lead on to the cause or the effect matter, and not those that start at the
-// cause. A set of those arrows' nodes blocks every back door exactly when cutting the arrows that
-// start at its members leaves the cause and the effect in separate regions, whichever way the
-// remaining arrows point. See Darwiche, "Modeling and Reasoning with Bayesian Networks".
+// Only the arrows that lead on to the cause, the effect or a required node matter, and not those
+// that start at the cause. A set of those arrows' nodes that has the required ones blocks every
+// back door exactly when cutting the arrows that start at its members leaves the cause and the
+// effect in separate regions, whichever way the remaining arrows point. See Darwiche, "Modeling and
+// Reasoning with Bayesian Networks".
 
 part proofs/sides
 
@@ -16,7 +17,8 @@ import ./rule {
 pub data Scope {
   cause: Size,
   effect: Size,
-  // The cause, the effect and their ancestors.
+  is_required: List<Bool>,
+  // The cause, the effect, the required nodes and their ancestors.
   is_relevant: List<Bool>,
 }
 
@@ -24,25 +26,30 @@ pub spec fn Scope.is_for(self, dag: Dag) -> Bool {
   @cause < dag.size()
     and @effect < dag.size()
     and @cause != @effect
+    and @is_required.size == dag.size()
     and @is_relevant.size == dag.size()
     and every node in 0..dag.size() {
-      @is_relevant[node] == (dag.leads(node, @cause) or dag.leads(node, @effect))
+      @is_relevant[node]
+        == (dag.leads(node, @cause)
+          or dag.leads(node, @effect)
+          or dag.leads_into(node, @is_required))
     }
 }
 
-// Whether a set has only relevant nodes, and neither the cause nor the effect.
+// Whether a set has the required nodes, only relevant ones, and neither the cause nor the effect.
 pub spec fn Scope.has_within(self, set: [Bool]) -> Bool {
-  set.size == @is_relevant.size and every node in 0..set.size {
+  is_subset(@is_required, set) and set.size == @is_relevant.size and every node in 0..set.size {
     if set[node] { @is_relevant[node] and node != @cause and node != @effect }
   }
 }
 
-pub fn Scope.new(dag: Dag, cause: Size, effect: Size) -> Scope {
-  require cause < dag.size(), effect < dag.size(), cause != effect
+pub fn Scope.new(dag: Dag, cause: Size, effect: Size, is_required: [Bool]) -> Scope {
+  require cause < dag.size(), effect < dag.size(), cause != effect, is_required.size == dag.size()
   claim result.is_for(dag) and result.cause == cause and result.effect == effect
+  claim result.is_required == is_required
 
-  ends = List.filled_by(dag.size(), node => node == cause or node == effect)
-  Scope { cause, effect, is_relevant: dag.ancestors(ends) }
+  ends = List.filled_by(dag.size(), node => node == cause or node == effect or is_required[node])
+  Scope { cause, effect, is_required, is_relevant: dag.ancestors(ends) }
 }
 
 fn Scope.keeps(self, parent: Size, child: Size) -> Bool {
@@ -58,14 +65,23 @@ fn Scope.links(self, cut: [Bool], a: Size, b: Size) -> Bool {
   not cut[min(a, b)] and @keeps(min(a, b), max(a, b))
 }
 
+pub fn blocks(dag: Dag, scope: Scope, cut: [Bool]) -> Bool {
+  proved require scope.is_for(dag), scope.has_within(cut)
+  claim result == blocks_back_doors(dag, scope.cause, scope.effect, cut)
+
+  not region(dag, scope, cut, scope.effect)[scope.cause]
+}
+
 // Keeps the members that border on the effect's region, and then those of them that border on the
 // cause's. Each that's left touches both, so it can't be dropped. In this order, a member that's
-// nearer the effect is preferred, which tends to give a more precise estimate.
+// nearer the effect is preferred, which tends to give a more precise estimate. The required members
+// are kept throughout.
 pub fn shrink(dag: Dag, scope: Scope, cut: [Bool]) -> List<Bool> {
   proved require scope.is_for(dag), scope.has_within(cut)
   proved require blocks_back_doors(dag, scope.cause, scope.effect, cut)
-  claim is_subset(result, cut) and blocks_back_doors(dag, scope.cause, scope.effect, result)
-  claim has_no_spare_member(dag, scope.cause, scope.effect, result)
+  claim is_subset(scope.is_required, result) and is_subset(result, cut)
+  claim blocks_back_doors(dag, scope.cause, scope.effect, result)
+  claim has_no_spare_member(dag, scope.cause, scope.effect, scope.is_required, result)
 
   proof blocking_separates(dag, scope, cut)
   effect_region = region(dag, scope, cut, scope.effect)
@@ -77,7 +93,10 @@ pub fn shrink(dag: Dag, scope: Scope, cut: [Bool]) -> List<Bool> {
   proof separating_blocks(dag, scope, near_both, cause_region)
   prove every smaller: List<Bool> {
     every dropped in 0..near_both.size {
-      if is_subset(smaller, near_both) and near_both[dropped] and not smaller[dropped] {
+      if is_subset(scope.is_required, smaller)
+          and is_subset(smaller, near_both)
+          and near_both[dropped]
+          and not smaller[dropped] {
         not blocks_back_doors(dag, scope.cause, scope.effect, smaller)
       }
     }
@@ -125,16 +144,19 @@ fn region(dag: Dag, scope: Scope, cut: [Bool], start: Size) -> List<Bool> {
   is_inside
 }
 
-// Returns the nodes where an arrow starts that crosses the edge of a region.
+// Returns the required nodes, and those where an arrow starts that crosses the edge of a region.
 fn border(dag: Dag, scope: Scope, is_inside: [Bool]) -> List<Bool> {
-  require is_inside.size == dag.size(), scope.is_relevant.size == dag.size()
+  require is_inside.size == dag.size()
+  require scope.is_required.size == dag.size(), scope.is_relevant.size == dag.size()
   claim result.size == dag.size()
   claim every node in 0..dag.size() {
-    result[node] == any child in 0..dag.size() { scope.crosses(dag, is_inside, node, child) }
+    result[node]
+      == (scope.is_required[node]
+        or any child in 0..dag.size() { scope.crosses(dag, is_inside, node, child) })
   }
 
   List.filled_by(dag.size(), node => {
-    dag.neighbors(node).any(other => {
+    scope.is_required[node] or dag.neighbors(node).any(other => {
       other > node and scope.keeps(node, other) and is_inside[node] != is_inside[other]
     })
   })

@@ -48,7 +48,7 @@ pub spec fn Problem.is_in_drawing(
   match self {
     :cycle(names) => is_loop(arrows, names)
     :unknown_variable(name) => is_among(unmeasured, name) and not is_named(arrows, variables, name)
-    :two_roles(_) | :syntax(_) => false
+    else => false
   }
 }
 
@@ -150,6 +150,48 @@ pub spec fn Diagram.needs_every_member(self, cause: Text, effect: Text, members:
   }
 }
 
+// ---- Choosing among adjustments
+
+// What a question about adjustment asks.
+pub spec data Question { cause: Text, effect: Text, required: List<Text>, ruled_out: List<Text> }
+
+// Whether a set is a valid adjustment, has all that's required and has nothing that's ruled out.
+pub spec fn Diagram.works(self, question: Question, members: [Str]) -> Bool {
+  @is_adjustment(question.cause, question.effect, members)
+    and (every name in question.required { is_among(members, name) })
+    and every name in question.ruled_out { not is_among(members, name) }
+}
+
+// The set works, but whichever members are dropped, required ones aside, some back door is open.
+pub spec fn Diagram.is_minimal(self, question: Question, members: [Str]) -> Bool {
+  @works(question, members) and every kept: List<Text> {
+    if (every name in question.required { is_among(kept, name) })
+        and (every name in kept { is_among(members, name) })
+        and any name in members { not is_among(kept, name) } {
+      not @blocks_back_doors(question.cause, question.effect, kept)
+    }
+  }
+}
+
+// Whether a variable could be a member, and leads to the cause, the effect or a required variable.
+pub spec fn Diagram.is_candidate(self, question: Question, name: Text) -> Bool {
+  @can_adjust_for(question.cause, question.effect, name)
+    and not is_among(question.ruled_out, name)
+    and (@leads_to(name, question.cause)
+      or @leads_to(name, question.effect)
+      or any fixed in question.required { @leads_to(name, fixed) })
+}
+
+// No set works. The obstacle's set meets the conditions, and its path is an open back door.
+pub spec fn Diagram.is_impossible(self, question: Question, obstacle: Obstacle) -> Bool {
+  (every members: List<Text> { not @works(question, members) })
+    and @is_open_back_door(obstacle.path.variables, question.cause, question.effect, obstacle.given)
+    and @agrees_with(obstacle.path)
+    and (every name: Text { obstacle.given.has(name) == @is_candidate(question, name) })
+    and (every name in question.required { obstacle.given.has(name) })
+    and every name in question.ruled_out { not obstacle.given.has(name) }
+}
+
 // ---- Which questions are answered. A question has a list of names for each of its roles.
 
 // Every name is in the diagram, and none has two roles.
@@ -169,7 +211,30 @@ pub spec fn Problem.is_in_question(self, diagram: Diagram, roles: [[Str]]) -> Bo
     :two_roles(name) => any at, names in roles {
       is_among(names, name) and any earlier in 0..at { is_among(roles[earlier], name) }
     }
-    :cycle(_) | :syntax(_) => false
+    else => false
+  }
+}
+
+// The same holds of a question about adjustment, and each required variable can be adjusted for.
+pub spec fn Diagram.accepts(self, question: Question) -> Bool {
+  @can_answer([[question.cause], [question.effect], question.required, question.ruled_out])
+    and every name in question.required { @measures(name) and not @leads_to(question.cause, name) }
+}
+
+// Whether this is a true reason to refuse a question about adjustment.
+pub spec fn Problem.is_in_conditions(self, diagram: Diagram, question: Question) -> Bool {
+  match self {
+    :required_affected(name) =>
+      is_among(question.required, name) and diagram.leads_to(question.cause, name)
+    :required_unmeasured(name) => is_among(question.required, name)
+      and not diagram.measures(name)
+      and every each in question.required { not diagram.leads_to(question.cause, each) }
+    else => @is_in_question(diagram, [
+      [question.cause],
+      [question.effect],
+      question.required,
+      question.ruled_out,
+    ])
   }
 }
 

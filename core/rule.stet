@@ -74,11 +74,20 @@ pub spec fn blocks_back_doors(dag: Dag, cause: Int, effect: Int, fixed: [Bool]) 
   every path: List<Size> { not is_open_back_door(dag, path, cause, effect, fixed) }
 }
 
-// Whichever members are dropped from the set, some back door is then open.
-pub spec fn has_no_spare_member(dag: Dag, cause: Int, effect: Int, set: [Bool]) -> Bool {
+// Whichever members are dropped from the set, required ones aside, some back door is then open.
+pub spec fn has_no_spare_member(
+  dag: Dag,
+  cause: Int,
+  effect: Int,
+  required: [Bool],
+  set: [Bool],
+) -> Bool {
   every smaller: List<Bool> {
     every dropped in 0..set.size {
-      if is_subset(smaller, set) and set[dropped] and not smaller[dropped] {
+      if is_subset(required, smaller)
+          and is_subset(smaller, set)
+          and set[dropped]
+          and not smaller[dropped] {
         not blocks_back_doors(dag, cause, effect, smaller)
       }
     }

@@ -1,7 +1,7 @@
 // A slow, plain reading of SPEC.md, which lists every path and judges each one. It shares no code
 // with the package, and only calls it to build the same diagram.
 
-import causal { Diagram, OpenPath }
+import causal { Diagram, Obstacle, OpenPath }
 import random
 
 pub data Model { names: List<Text>, arrows: List<(Text, Text)>, unmeasured: List<Text> = [] }
@@ -51,6 +51,88 @@ pub fn Model.is_adjustment(self, cause: Str, effect: Str, members: [Text]) -> Bo
     and @open_back_doors(cause, effect, members).is_empty()
 }
 
+pub data Question {
+  cause: Text,
+  effect: Text,
+  required: List<Text> = [],
+  ruled_out: List<Text> = [],
+}
+
+// Returns every set that's a valid adjustment and meets the conditions. Each is sorted.
+pub fn Model.working_sets(self, question: Question) -> List<List<Text>> {
+  others = @names.filter(name => name != question.cause and name != question.effect)
+  subsets(others.sorted()).filter(set => {
+    includes(set, question.required)
+      and not set.any(name => question.ruled_out.has(name))
+      and @is_adjustment(question.cause, question.effect, set)
+  })
+}
+
+// Returns the sets that work, and that stop working if any of their members are dropped.
+pub fn Model.minimal_sets(self, question: Question) -> List<List<Text>> {
+  sets = @working_sets(question)
+  sets.filter(set => not sets.any(other => other != set and includes(set, other)))
+}
+
+fn includes(whole: [Text], part: [Text]) -> Bool { part.all(name => whole.has(name)) }
+
+// Whether the set meets the conditions, and the path is a back door that it leaves open.
+pub fn Model.is_obstacle(self, question: Question, obstacle: Obstacle) -> Bool {
+  ends = question.required + [question.cause, question.effect]
+  candidates = @names.filter(name => {
+    ends.any(end => name == end or @affects(name, end))
+      and name != question.cause
+      and name != question.effect
+      and not @unmeasured.has(name)
+      and not @affects(question.cause, name)
+      and not question.ruled_out.has(name)
+  })
+
+  obstacle.given == candidates.sorted()
+    and includes(obstacle.given, question.required)
+    and @open_back_doors(question.cause, question.effect, obstacle.given)
+      .has(obstacle.path.variables)
+    and @agrees_with(obstacle.path)
+}
+
+// Returns the variables that a question may require.
+fn Model.requirable(self, cause: Str, others: [Text]) -> List<Text> {
+  others.filter(name => not @unmeasured.has(name) and not @affects(cause, name))
+}
+
+// Returns every question that isn't refused, and in which the effect doesn't come before the cause.
+pub fn Model.all_questions(self) -> List<Question> {
+  var questions = List<Question>()
+  for (cause, effect) in forward_pairs(@names) {
+    others = @names.filter(name => name != cause and name != effect)
+    for required in subsets(@requirable(cause, others)) {
+      for ruled_out in subsets(others.filter(name => not required.has(name))) {
+        questions.push(Question { cause, effect, required, ruled_out })
+      }
+    }
+  }
+
+  questions
+}
+
+// Returns a question for each ordered pair of variables, with a few conditions.
+pub fn Model.random_questions(self, edit rng: random.Rng) -> List<Question> {
+  var questions = List<Question>()
+  @each_pair((cause, effect, others) => {
+    required = @requirable(cause, others).filter(_ => rng.below(5) == 0)
+    ruled_out = others.filter(name => not required.has(name) and rng.below(7) == 0)
+    questions.push(Question { cause, effect, required, ruled_out })
+  })
+
+  questions
+}
+
+// Returns some questions about the effect of x on y.
+pub fn Model.questions_on_x(self, edit rng: random.Rng) -> List<Question> {
+  @random_questions(edit rng).filter(question => question.cause == "x" and question.effect == "y")
+    + [Question { cause: "x", effect: "y" }]
+}
+
 // Whether each of a path's arrows is shown the way that it was drawn.
 pub fn Model.agrees_with(self, path: OpenPath) -> Bool {
   for at, direction in path.directions {
@@ -85,6 +167,28 @@ pub fn random_model(edit rng: random.Rng, choices: [Text] = plain_names) -> Mode
   rng.shuffle(edit arrows)
   rng.shuffle(edit names)
   Model { names, arrows, unmeasured: names.filter(_ => rng.below(4) == 0) }
+}
+
+// Returns a diagram of ten variables whose arrows mostly go from one layer to the next. The effect
+// of x on y tends to have several minimal sets there, as it seldom does in `random_model`.
+pub fn layered_model(edit rng: random.Rng) -> Model {
+  var others = copy plain_names[..8]
+  rng.shuffle(edit others)
+  var arrows: List<(Text, Text)> = [("x", "y")]
+  for at, name in others {
+    if at / 2 == 0 { arrows.push((name, "x")) }
+    if at / 2 == 3 { arrows.push((name, "y")) }
+    for before, other in others[..at] {
+      gap = at / 2 - before / 2
+      if rng.below(100) < (if gap == 1 { 55 } else { 6 }) {
+        // Arrows lead away from the third layer, so they can't form a loop.
+        arrows.push(if at / 2 <= 2 { (name, other) } else { (other, name) })
+      }
+    }
+  }
+
+  rng.shuffle(edit arrows)
+  Model { names: others + ["x", "y"], arrows, unmeasured: others.filter(_ => rng.below(12) == 0) }
 }
 
 fn forward_pairs(names: [Text]) -> List<(Text, Text)> {

@@ -187,19 +187,6 @@ proof fn same_affected(diagram: Diagram, cause: Text, effect: Text, study: Study
   }
 }
 
-proof fn same_candidates(diagram: Diagram, cause: Text, effect: Text, study: Study) {
-  require diagram.studies(study, cause, effect)
-  claim every node in 0..diagram.names.size {
-    adjustment.is_candidate(diagram.dag, study, node)
-      == (diagram.can_adjust_for(cause, effect, diagram.names[node])
-        and (diagram.leads_to(diagram.names[node], cause)
-          or diagram.leads_to(diagram.names[node], effect)))
-  } by {
-    same_descendants(diagram, node, study.cause)
-    same_descendants(diagram, node, study.effect)
-  }
-}
-
 proof fn same_back_door(
   diagram: Diagram,
   names: [Text],
@@ -264,30 +251,6 @@ proof fn same_adjustment(
 
   same_affected(diagram, cause, effect, study)
   same_blocking(diagram, cause, effect, members, study, set)
-}
-
-proof fn same_needs(
-  diagram: Diagram,
-  cause: Text,
-  effect: Text,
-  members: [Str],
-  study: Study,
-  set: [Bool],
-) {
-  require diagram.studies(study, cause, effect), diagram.marks(set, members)
-  require rule.has_no_spare_member(diagram.dag, study.cause, study.effect, set)
-  claim diagram.needs_every_member(cause, effect, members)
-
-  prove every kept: List<Text> {
-    every dropped in members {
-      if (every name in kept { is_among(members, name) }) and not is_among(kept, dropped) {
-        not diagram.blocks_back_doors(cause, effect, kept)
-      }
-    }
-  } by {
-    smaller = diagram.marked(kept)
-    same_blocking(diagram, cause, effect, kept, study, smaller)
-  }
 }
 
 // Whether a listing with these gates has this path.
