@@ -10,6 +10,7 @@ part core/meaning, core/proofs/meaning
 
 import ./core/adjustment { Study }
 import ./core/alternatives { Alternatives }
+import ./core/cheapest { Cost, max_cost }
 import ./core/dag { Dag }
 import ./core/gates { Gates, allows_open_back_doors }
 import ./core/listing { Listing, is_wanted }
@@ -25,6 +26,8 @@ pub type Problem =
   | two_roles(Text)          // Such as on both sides of a question, or both required and ruled out.
   | required_affected(Text)  // This variable is required, but the cause affects it.
   | required_unmeasured(Text)
+  | cost_out_of_range(Text)
+  | two_costs(Text)  // This variable was given two different costs.
   | syntax(SyntaxError)
 
 // Lines and columns count from 1.
@@ -41,6 +44,9 @@ Problem is Shown {
       :two_roles(name) => "\"{name}\" can't have two roles in one question"
       :required_affected(name) => "\"{name}\" can't be required, because the cause affects it"
       :required_unmeasured(name) => "\"{name}\" can't be required, because it's unmeasured"
+      :cost_out_of_range(name) =>
+        "the cost of \"{name}\" has to be from 1 to {max_cost.with_commas()}"
+      :two_costs(name) => "\"{name}\" can't have two different costs"
       :syntax(error) => "line {error.line}, column {error.column}: {error.message}"
     }
   }
@@ -472,6 +478,66 @@ pub fn Diagram.minimal_adjustments(
   study = @checked_study(cause, effect, required, ruled_out)
   by_name = List.filled_by(@names.size, node => Size(node)).sorted_by(node => @names[node][..])
   Adjustments { diagram: self, listing: adjustment.list_minimal(@dag, study, by_name) }
+}
+
+pub type Cheapest =
+  | found(List<Text>, Int)  // The members, which are sorted, and their total cost.
+  | impossible(Obstacle)
+
+// Finds the set that costs least, of all the valid ones that meet the conditions. `costs` has
+// (name, cost) pairs, and a variable that isn't there costs 1. Of equally cheap sets, it returns
+// the one that's nearest the effect.
+pub fn Diagram.cheapest_adjustment(
+  self,
+  cause: Str,
+  effect: Str,
+  required: [Str] = [],
+  ruled_out: [Str] = [],
+  costs: [(Text, Int)] = [],
+) -> Cheapest fails Problem {
+  spec question = Question { cause, effect, required, ruled_out }
+
+  claim terminates
+  claim succeeds == (@accepts(question) and @accepts_costs(costs))
+  claim if fails problem {
+    problem.is_in_conditions(self, question) or problem.is_in_costs(self, costs)
+  }
+
+  claim if succeeds and result is :found(members, total) {
+    @works(question, members) and total == @total_cost(costs, members)
+  }
+
+  // No set that works costs less, and the effect is independent of the rest of any that's as cheap.
+  claim if succeeds and result is :found(members, total) {
+    every other: List<Text> {
+      if @works(question, other) {
+        total <= @total_cost(costs, other)
+          and if total == @total_cost(costs, other) { @is_nearer(question, members, other) }
+      }
+    }
+  }
+
+  claim if succeeds and result is :impossible(obstacle) { @is_impossible(question, obstacle) }
+
+  study = @checked_study(cause, effect, required, ruled_out)
+  by_node = @costs_by_node(costs)
+  match adjustment.find_cheapest(@dag, study, by_node) {
+    :found(set) => :found(@names_in(set), cheapest.add_up(by_node, set))
+    :impossible(tried, nodes) =>
+      :impossible(Obstacle { given: @names_in(tried), path: @named_path(nodes) })
+  }
+}
+
+fn Diagram.costs_by_node(self, costs: [(Text, Int)]) -> List<Cost> fails Problem {
+  var given: List<Cost?> = List.filled(@names.size, none)
+  for (name, amount) in costs {
+    node = @node_of(name)
+    cost = Cost.of(amount) else fail :cost_out_of_range(name)
+    if given[node] is some(earlier) and earlier != cost { fail :two_costs(name) }
+    given[node] = cost
+  }
+
+  given.map(cost => cost else 1)
 }
 
 // Fails if a question's names or conditions have to be refused.

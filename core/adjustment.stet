@@ -1,6 +1,7 @@
 // Sets of nodes to adjust for, by the back-door criterion.
 
 import ./alternatives { Alternatives }
+import ./cheapest { Cost }
 import ./cuts { Scope, wider_blocks }
 import ./dag { Dag }
 import ./gates { Gates, Tip }
@@ -133,6 +134,15 @@ pub fn find_minimal(dag: Dag, study: Study) -> Finding {
   (scope, candidates) = narrow_down(dag, study)
   if open_back_door(dag, study, candidates) is some(path) { return :impossible(candidates, path) }
   :found(cuts.shrink(dag, scope, candidates))
+}
+
+// Returns the cheapest set that works, if any does.
+pub fn find_cheapest(dag: Dag, study: Study, costs: [Cost]) -> Finding {
+  proved require study.is_fair(dag), costs.size == dag.size()
+
+  (scope, candidates) = narrow_down(dag, study)
+  if open_back_door(dag, study, candidates) is some(path) { return :impossible(candidates, path) }
+  :found(cheapest.within(dag, scope, candidates, costs))
 }
 
 // Returns a listing of the minimal sets. `order` has every node, and decides which comes first.

@@ -52,7 +52,7 @@ pub fn Scope.new(dag: Dag, cause: Size, effect: Size, is_required: [Bool]) -> Sc
   Scope { cause, effect, is_required, is_relevant: dag.ancestors(ends) }
 }
 
-fn Scope.keeps(self, parent: Size, child: Size) -> Bool {
+pub fn Scope.keeps(self, parent: Size, child: Size) -> Bool {
   require child < @is_relevant.size
 
   parent != @cause and @is_relevant[child]

@@ -192,6 +192,22 @@ pub spec fn Diagram.is_impossible(self, question: Question, obstacle: Obstacle) 
     and every name in question.ruled_out { not obstacle.given.has(name) }
 }
 
+pub spec fn cost_of(costs: [(Text, Int)], name: Text) -> Int {
+  if costs.find_where(entry => entry.0 == name) is some(at) { costs[at].1 } else { 1 }
+}
+
+// Each member counts once.
+pub spec fn Diagram.total_cost(self, costs: [(Text, Int)], members: [Str]) -> Int {
+  @names.sum(name => if is_among(members, name) { cost_of(costs, name) } else { 0 })
+}
+
+// Given `members` and the cause, the effect is independent of the remaining members of `other`.
+pub spec fn Diagram.is_nearer(self, question: Question, members: [Str], other: [Str]) -> Bool {
+  every name in other {
+    is_among(members, name) or @are_separated([question.effect], [name], members + [question.cause])
+  }
+}
+
 // ---- Which questions are answered. A question has a list of names for each of its roles.
 
 // Every name is in the diagram, and none has two roles.
@@ -235,6 +251,27 @@ pub spec fn Problem.is_in_conditions(self, diagram: Diagram, question: Question)
       question.required,
       question.ruled_out,
     ])
+  }
+}
+
+pub spec fn Diagram.accepts_costs(self, costs: [(Text, Int)]) -> Bool {
+  every entry in costs {
+    @has_variable(entry.0)
+      and 1 <= entry.1 <= 1_000_000_000
+      and every other in costs { other.0 != entry.0 or other.1 == entry.1 }
+  }
+}
+
+// Whether this is a true reason to refuse some costs.
+pub spec fn Problem.is_in_costs(self, diagram: Diagram, costs: [(Text, Int)]) -> Bool {
+  any entry in costs {
+    match self {
+      :unknown_variable(name) => entry.0 == name and not diagram.has_variable(name)
+      :cost_out_of_range(name) => entry.0 == name and not (1 <= entry.1 <= 1_000_000_000)
+      :two_costs(name) => entry.0 == name
+        and any other in costs { other.0 == name and other.1 != entry.1 }
+      else => false
+    }
   }
 }
 

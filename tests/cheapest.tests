@@ -1,0 +1,130 @@
+import causal { Cheapest, Diagram, Problem }
+import random
+import ./model { Model, Question, layered_model, random_model, small_models }
+import ./warmup { warmup_study }
+
+fn cheapest(required: [Str] = [], ruled_out: [Str] = [], costs: [(Text, Int)] = []) -> Cheapest {
+  warmup_study().cheapest_adjustment("Warmup", "Injury", required, ruled_out, costs)
+}
+
+test "with no costs, it's the smallest set that's nearest the effect" {
+  expect cheapest() == :found(["Fatigue", "Weakness"], 2)
+  expect cheapest(ruled_out: ["Fatigue", "Fitness"]) == :found(["Balance", "Coach"], 2)
+}
+
+test "costs can make another set cheapest, and may name a variable that can't be a member" {
+  expect cheapest(costs: [
+    ("Fatigue", 5),
+    ("Fitness", 3),
+    ("Balance", 4),
+    ("Coach", 2),
+    ("Warmup", 9),
+  ]) == :found(["Fitness", "Genes"], 4)
+}
+
+test "the total counts the required members" {
+  expect cheapest(required: ["Past"]) == :found(["Fitness", "Motivation", "Past"], 3)
+
+  diagram = Diagram.parse("x <- a -> m <- b -> y; x -> y; lone")
+  expect diagram.cheapest_adjustment("x", "y") == :found([], 0)
+  expect diagram.cheapest_adjustment("x", "y", required: ["m"]) == :found(["b", "m"], 2)
+  expect diagram.cheapest_adjustment("x", "y", ["lone", "lone"], costs: [("lone", 7)])
+    == :found(["lone"], 7)
+}
+
+test "if no set works, a path shows why" {
+  expect cheapest(required: ["Past"], ruled_out: ["Contact", "Motivation"]) is :impossible(obstacle)
+    and obstacle.given.has("Past")
+    and "{obstacle.path}" == "Warmup <- Motivation -> Past <- Contact -> Control -> Injury"
+}
+
+test "the cheapest set can be smaller than the suggestion, and a total can pass the largest cost" {
+  diagram = Diagram.parse("x <- a -> b -> y; a -> c -> y; x -> y")
+  expect diagram.find_adjustment("x", "y") == :minimal(["b", "c"])
+  expect diagram.cheapest_adjustment("x", "y") == :found(["a"], 1)
+  expect diagram.cheapest_adjustment("x", "y", costs: [("a", 2)]) == :found(["b", "c"], 2)
+
+  most = 1_000_000_000
+  costs: List<(Text, Int)> = [("a", most), ("b", most), ("c", most)]
+  expect diagram.cheapest_adjustment("x", "y", ruled_out: ["a"], costs: costs)
+    == :found(["b", "c"], 2_000_000_000)
+}
+
+test "the cheapest of a trillion sets is found at once" {
+  pairs = List.filled_by(40, n => "x <- a{n + 1} <- b{n + 1} -> y\n").join("")
+  expect Diagram.parse(pairs + "x -> y").cheapest_adjustment("x", "y")
+    == :found(List.filled_by(40, n => "b{n + 1}").sorted(), 40)
+}
+
+fn ask(required: [Str] = [], ruled_out: [Str] = [], costs: [(Text, Int)] = []) -> Cheapest {
+  diagram = Diagram.parse("x <- u -> a -> y; x -> m -> y; unmeasured: u")
+  diagram.cheapest_adjustment("x", "y", required, ruled_out, costs)
+}
+
+test "the conditions are refused for the same reasons as a suggestion's" {
+  expect ask(required: ["m"]) fails :required_affected("m")
+  expect ask(required: ["u"]) fails :required_unmeasured("u")
+  expect ask(required: ["a"], ruled_out: ["a"]) fails :two_roles("a")
+  expect ask(ruled_out: ["y"]) fails :two_roles("y")
+  expect ask(ruled_out: ["q"]) fails :unknown_variable("q")
+}
+
+test "a bad cost is refused, with the variable's name" {
+  expect ask(costs: [("q", 1)]) fails :unknown_variable("q")
+  expect ask(costs: [("a", 2), ("m", 1), ("a", 3)]) fails :two_costs("a")
+  expect ask(costs: [("a", 1), ("a", 2)]) fails :two_costs("a")
+  expect ask(ruled_out: ["m", "u"], costs: [("a", 2), ("a", 2)]) == :found(["a"], 2)
+
+  bad = each(Int.min_value(), -1, 0, 1_000_000_001, Int.max_value())
+  expect ask(costs: [("a", bad)]) fails :cost_out_of_range("a")
+  expect ask(ruled_out: ["a"], costs: [("m", bad)]) fails :cost_out_of_range("m")
+}
+
+test "a refusal says what's wrong with a cost" {
+  expect "{Problem.cost_out_of_range("a")}" == `the cost of "a" has to be from 1 to 1,000,000,000`
+  expect "{Problem.two_costs("a")}" == `"a" can't have two different costs`
+}
+
+fn total_cost(costs: [(Text, Int)], members: [Text]) -> Int {
+  members.sum(member => costs.first_where(((name, _)) => name == member)?.1 else 1)
+}
+
+fn compare(model: Model, questions: [Question], costs: [(Text, Int)]) {
+  diagram = model.diagram()
+  for question in questions {
+    Question { cause, effect, required, ruled_out } = question
+    sets = model.working_sets(question)
+    match diagram.cheapest_adjustment(cause, effect, required, ruled_out, costs) {
+      :found(members, total) => {
+        expect sets.has(members) and total == total_cost(costs, members)
+        expect sets.all(other => total_cost(costs, other) >= total)
+        for other in sets.filter(set => total_cost(costs, set) == total) {
+          for name in other.filter(name => not members.has(name)) {
+            expect model.open_paths(effect, name, members + [cause]).is_empty()
+          }
+        }
+      }
+      :impossible(obstacle) => expect sets.is_empty() and model.is_obstacle(question, obstacle)
+    }
+  }
+}
+
+test "under any conditions, a diagram of five variables gets the model's smallest set" {
+  set_time_limit(120s)
+  for model in small_models() { compare(model, model.all_questions(), []) }
+}
+
+// Small costs often tie.
+fn random_costs(model: Model, edit rng: random.Rng) -> List<(Text, Int)> {
+  most = [2, 4, 1_000_000_000][rng.below(3)]
+  model.names.filter(_ => rng.below(4) > 0).map(name => (name, 1 + rng.below(most)))
+}
+
+test "larger diagrams get the model's cheapest set" (seed: u32) {
+  set_time_limit(120s)
+  var rng = random.new(seed)
+  model = random_model(edit rng)
+  compare(model, model.random_questions(edit rng), random_costs(model, edit rng))
+  layered = layered_model(edit rng)
+  compare(layered, layered.questions_on_x(edit rng), random_costs(layered, edit rng))
+}
