@@ -52,4 +52,15 @@ fn main() {
     :minimal(names) => Console.print("  [{names.join(", ")}]")
     :impossible(obstacle) => Console.print("  none, because of {obstacle.path}")
   }
+
+  Console.print("Alternatives")
+  for names in diagram.minimal_adjustments("Exercise", "Heart_disease").first_items(10) {
+    Console.print("  [{names.join(", ")}]")
+  }
+
+  Console.print("Cheapest adjustment")
+  match diagram.cheapest_adjustment("Exercise", "Heart_disease", costs: [("Diet", 40)]) {
+    :found(names, total) => Console.print("  [{names.join(", ")}], which costs {total}")
+    :impossible(obstacle) => Console.print("  none, because of {obstacle.path}")
+  }
 }

@@ -14,6 +14,10 @@ const report = """
     [Age, Income]: Income isn't measured
   Suggested adjustment
     [Age, Diet]
+  Alternatives
+    [Age, Diet]
+  Cheapest adjustment
+    [Age, Diet], which costs 41
   """
 
 test "the demo prints its report" {

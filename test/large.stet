@@ -1,6 +1,6 @@
 // Runs every call on diagrams that are far larger than anyone draws. A call that recursed, or that
-// took quadratic time, wouldn't finish. A listing does take quadratic time on a long path that has
-// many side branches, as README.md says, so there's none here.
+// took quadratic time, wouldn't finish. README.md says where listings and the cheapest set can be
+// that slow, and those cases aren't here.
 import causal { Diagram }
 
 const count = 200_000
@@ -22,6 +22,11 @@ fn long_chain() {
   confirm("a chain's far side", diagram.independent_of(["n0"], ["n1", "x"]).size == count)
   confirm("a chain's paths", diagram.open_paths("x", "y").count() == 2)
   confirm("a chain's adjustment", diagram.find_adjustment("x", "y") == :minimal(["n{count}"]))
+  confirm("a chain's cheapest", diagram.cheapest_adjustment("x", "y") == :found(["n{count}"], 1))
+  confirm(
+    "a chain's alternatives",
+    diagram.minimal_adjustments("x", "y").first_items(10).size == 10,
+  )
   confirm("a long loop", is_loop(lines + "n{count} -> n0"))
 }
 
@@ -40,6 +45,11 @@ fn many_common_causes() {
   confirm("all the members", diagram.check_adjustment("x", "y", members) is :valid)
   confirm("one member short", diagram.check_adjustment("x", "y", members[1..]) is :leaves_open(_))
   confirm("some back doors", diagram.open_back_doors("x", "y").first_items(10).size == 10)
+  confirm("some alternatives", diagram.minimal_adjustments("x", "y").first_items(10).size == 10)
+
+  costs = diagram.variables().map(name => (name, 1_000_000_000))
+  cheapest = diagram.cheapest_adjustment("x", "y", costs: costs)
+  confirm("the dearest members", cheapest == :found(members, count * 1_000_000_000))
 }
 
 fn every_arrow() {
@@ -54,6 +64,7 @@ fn every_arrow() {
     "all that come earlier",
     diagram.find_adjustment("n500", "n999") is :minimal(members) and members.size == 500,
   )
+  confirm("the fewest", diagram.cheapest_adjustment("n500", "n999") is :found(_, 500))
   confirm("some paths", diagram.open_paths("n500", "n999").first_items(10).size == 10)
 }
 
