@@ -6,7 +6,7 @@ pub module
 // Each call claims that it terminates. `must terminate` would have `stet add` warn of a guard.
 must not panic
 
-part core/meaning, core/proofs/meaning
+part core/meaning, core/proofs/meaning, core/proofs/choosing
 
 import ./core/adjustment { Study }
 import ./core/alternatives { Alternatives }
@@ -431,9 +431,16 @@ pub fn Diagram.find_adjustment(
 
   study = @checked_study(cause, effect, required, ruled_out)
   match adjustment.find_minimal(@dag, study) {
-    :found(set) => :minimal(@names_in(set))
-    :impossible(tried, nodes) =>
-      :impossible(Obstacle { given: @names_in(tried), path: @named_path(nodes) })
+    :found(set) => {
+      members = @names_in(set)
+      proof same_minimal(self, question, study, members, set)
+      :minimal(members)
+    }
+    :impossible(tried, nodes) => {
+      obstacle = Obstacle { given: @names_in(tried), path: @named_path(nodes) }
+      proof same_obstacle(self, question, study, obstacle, tried, nodes)
+      :impossible(obstacle)
+    }
   }
 }
 
@@ -543,16 +550,28 @@ fn Diagram.costs_by_node(self, costs: [(Text, Int)]) -> List<Cost> fails Problem
 // Fails if a question's names or conditions have to be refused.
 fn Diagram.checked_study(self, cause: Str, effect: Str, required: [Str], ruled_out: [Str]) -> Study
     fails Problem {
+  spec question = Question { cause, effect, required, ruled_out }
+
+  claim succeeds == @accepts(question)
+  claim if fails problem { problem.is_in_conditions(self, question) }
+  claim if succeeds { @asks(result, question) and result.is_fair(@dag) }
+
   @check_roles([[cause], [effect], required, ruled_out])
+  proof conditions_are_apart(self, question)
   study = @study(cause, effect, required, ruled_out)
+  proof same_affected(self, cause, effect, study)
   if required.is_empty() { return study }
 
   is_affected = @dag.descendants(study.cause)
-  for name in required {
+  for done, name in required {
+    invariant every each in required[..done] { not @leads_to(cause, each) }
+
     if is_affected[@node_of(name)] { fail :required_affected(name) }
   }
 
-  for name in required {
+  for done, name in required {
+    invariant every each in required[..done] { @measures(each) }
+
     if not @is_measured[@node_of(name)] { fail :required_unmeasured(name) }
   }
 
@@ -567,7 +586,16 @@ fn Diagram.study(
   ruled_out: [Str] = [],
 ) -> Study fails Problem {
   proved require cause != effect
-  claim if succeeds { @studies(result, cause, effect) }
+  claim succeeds
+    == (@has_variable(cause)
+      and @has_variable(effect)
+      and (every name in required { @has_variable(name) })
+      and every name in ruled_out { @has_variable(name) })
+  claim if succeeds {
+    @studies(result, cause, effect)
+      and @marks(result.is_required, required)
+      and @marks(result.is_ruled_out, ruled_out)
+  }
 
   Study {
     cause: @node_of(cause),

@@ -155,10 +155,24 @@ pub fn list_minimal(dag: Dag, study: Study, order: [Size]) -> Alternatives {
   Alternatives(dag, scope, candidates, order)
 }
 
+// These are what `narrow_down` returns.
+spec fn Study.narrows_to(self, dag: Dag, scope: Scope, candidates: [Bool]) -> Bool {
+  scope.is_for(dag)
+    and scope.cause == @cause
+    and scope.effect == @effect
+    and scope.is_required == @is_required
+    and scope.has_within(candidates)
+    and every node in 0..dag.size() { candidates[node] == is_candidate(dag, self, node) }
+}
+
 // Returns the part of the graph that matters, and the nodes in it that may be members. If any set
 // works then the set of all of those does, so there's no need to try others.
 fn narrow_down(dag: Dag, study: Study) -> (Scope, List<Bool>) {
   proved require study.is_fair(dag)
+  claim study.narrows_to(dag, result.0, result.1)
+  claim every set: List<Bool> {
+    if works(dag, study, set) { blocks_back_doors(dag, study.cause, study.effect, result.1) }
+  }
 
   scope = Scope(dag, study.cause, study.effect, study.is_required)
   is_affected = dag.descendants(study.cause)

@@ -69,7 +69,22 @@ pub fn blocks(dag: Dag, scope: Scope, cut: [Bool]) -> Bool {
   proved require scope.is_for(dag), scope.has_within(cut)
   claim result == blocks_back_doors(dag, scope.cause, scope.effect, cut)
 
-  not region(dag, scope, cut, scope.effect)[scope.cause]
+  is_inside = region(dag, scope, cut, scope.effect)
+  prove if is_inside[scope.cause] {
+    not blocks_back_doors(dag, scope.cause, scope.effect, cut)
+  } by {
+    if blocks_back_doors(dag, scope.cause, scope.effect, cut) {
+      blocking_separates(dag, scope, cut)
+    }
+  }
+
+  prove if not is_inside[scope.cause] {
+    blocks_back_doors(dag, scope.cause, scope.effect, cut)
+  } by {
+    separating_blocks(dag, scope, cut, is_inside)
+  }
+
+  not is_inside[scope.cause]
 }
 
 // Keeps the members that border on the effect's region, and then those of them that border on the

@@ -29,9 +29,12 @@ proof fn ancestors_are_relevant(dag: Dag, scope: Scope, parent: Int, child: Int)
   require dag.leads(parent, child) or dag.has_arrow(parent, child)
   claim scope.is_relevant[parent]
 
-  // The child leads to one or the other.
-  leads_on(dag, parent, child, scope.cause)
-  leads_on(dag, parent, child, scope.effect)
+  // The child leads to the cause, the effect or a required node.
+  prove every end in 0..dag.size() {
+    if dag.leads(child, end) { dag.leads(parent, end) }
+  } by {
+    leads_on(dag, parent, child, end)
+  }
 }
 
 // An open back door stays on the cause's side, until it falls out of scope for good.
@@ -213,7 +216,7 @@ spec fn gates_behind(dag: Dag, cause: Size, fixed: [Bool]) -> Gates {
 
 // If every back door is blocked, the nodes that open paths reach from the cause are one side.
 proof fn blocking_separates(dag: Dag, scope: Scope, fixed: [Bool]) {
-  require scope.is_for(dag), fixed.size == dag.size(), not fixed[scope.effect]
+  require scope.is_for(dag), is_subset(scope.is_required, fixed), not fixed[scope.effect]
   require blocks_back_doors(dag, scope.cause, scope.effect, fixed)
   claim any side: List<Bool> { scope.separates(dag, fixed, side) }
 
@@ -263,7 +266,7 @@ proof fn blocking_separates(dag: Dag, scope: Scope, fixed: [Bool]) {
 // ones.
 pub proof fn wider_blocks(dag: Dag, scope: Scope, fixed: [Bool], wider: [Bool]) {
   require scope.is_for(dag),
-    fixed.size == dag.size(),
+    is_subset(scope.is_required, fixed),
     not fixed[scope.effect],
     scope.has_within(wider)
   require every node in 0..dag.size() {
@@ -314,7 +317,7 @@ proof fn is_needed(
   dropped: Int,
 ) {
   require scope.is_for(dag),
-    smaller.size == dag.size(),
+    is_subset(scope.is_required, smaller),
     not smaller[scope.effect],
     not is_in(smaller, dropped)
   require is_subset(smaller, cut), is_subset(smaller, near_effect)
