@@ -9,7 +9,7 @@ must not panic
 part core/meaning, core/proofs/meaning, core/proofs/choosing
 
 import ./core/adjustment { Study }
-import ./core/alternatives { Alternatives }
+import ./core/alternatives { Alternatives, has_every_node }
 import ./core/cheapest { Cost, max_cost }
 import ./core/dag { Dag }
 import ./core/gates { Gates, allows_open_back_doors }
@@ -447,21 +447,68 @@ pub fn Diagram.find_adjustment(
 // Minimal sets, each of which is sorted. There can be exponentially many, so each is only found
 // when it's asked for. Use `first_items` or a `for` that stops, unless the diagram is small.
 pub type Adjustments { diagram: read Diagram, listing: Alternatives }
+  claim @listing.size() == @diagram.dag.size()
 
 pub Adjustments is Iterator {
   fn next(edit self) -> List<Text>? {
     claim terminates
+    claim if result is some(members) { (old self).will_list(members) }
 
-    @diagram.names_in(try @listing.next())
+    // Only the set that's returned is used up, and there's none only when all of them are.
+    claim every other: List<Text> {
+      match result {
+        some(members) =>
+          @will_list(other) == ((old self).will_list(other) and not are_same_set(other, members))
+        none => not @will_list(other) and not (old self).will_list(other)
+      }
+    }
+
+    set = try @listing.next()
+    members = @diagram.names_in(set)
+    prove @diagram.marked(members) == set
+    prove every other: List<Text> {
+      if every name in other { @diagram.has_variable(name) } {
+        are_same_set(other, members) == (@diagram.marked(other) == set)
+      }
+    } by {
+      same_sets(@diagram, other, @diagram.marked(other), members, set)
+    }
+
+    members
   }
 }
 
 // Returns the first `count` sets, or all of them if there are fewer.
 pub fn Adjustments.first_items(take self, count: Size) -> List<List<Text>> {
   claim terminates
+  claim result.size <= count
+  claim every at, members in result {
+    @will_list(members) and every earlier in 0..at { not are_same_set(members, result[earlier]) }
+  }
 
+  claim if result.size < count {
+    every other: List<Text> {
+      if @will_list(other) {
+        any members in result { are_same_set(other, members) }
+      }
+    }
+  }
+
+  spec all = self
   var sets = List<List<Text>>()
-  while sets.size < count and @next() is some(members) { sets.push(members) }
+  while sets.size < count and @next() is some(members) {
+    invariant every at, each in sets {
+      all.will_list(each) and every earlier in 0..at { not are_same_set(each, sets[earlier]) }
+    }
+
+    invariant every other: List<Text> {
+      @will_list(other)
+        == (all.will_list(other) and every each in sets { not are_same_set(other, each) })
+    }
+
+    sets.push(members)
+  }
+
   sets
 }
 
@@ -481,10 +528,26 @@ pub fn Diagram.minimal_adjustments(
   claim terminates
   claim succeeds == @accepts(question)
   claim if fails problem { problem.is_in_conditions(self, question) }
+  claim if succeeds {
+    every members: List<Text> { result.will_list(members) == @is_minimal(question, members) }
+  }
 
   study = @checked_study(cause, effect, required, ruled_out)
-  by_name = List.filled_by(@names.size, node => Size(node)).sorted_by(node => @names[node][..])
-  Adjustments { diagram: self, listing: adjustment.list_minimal(@dag, study, by_name) }
+  prove every members: List<Text> {
+    if every name in members { @has_variable(name) } {
+      @is_minimal(question, members) == adjustment.is_minimal(@dag, study, @marked(members))
+    }
+  } by {
+    same_minimal(self, question, study, members, @marked(members))
+  }
+
+  Adjustments { diagram: self, listing: adjustment.list_minimal(@dag, study, @nodes_by_name()) }
+}
+
+fn Diagram.nodes_by_name(self) -> List<Size> {
+  claim has_every_node(@dag, result)
+
+  List.filled_by(@names.size, node => Size(node)).sorted_by(node => @names[node][..])
 }
 
 pub type Cheapest =

@@ -1,8 +1,8 @@
 // Sets of nodes to adjust for, by the back-door criterion.
 
-import ./alternatives { Alternatives }
+import ./alternatives { Alternatives, has_every_node }
 import ./cheapest { Cost }
-import ./cuts { Scope, wider_blocks }
+import ./cuts { Scope, minimal_is_relevant, wider_blocks }
 import ./dag { Dag }
 import ./gates { Gates, Tip }
 import ./rule {
@@ -149,9 +149,17 @@ pub fn find_cheapest(dag: Dag, study: Study, costs: [Cost]) -> Finding {
 pub fn list_minimal(dag: Dag, study: Study, order: [Size]) -> Alternatives {
   from dag
 
-  proved require study.is_fair(dag)
+  proved require study.is_fair(dag), has_every_node(dag, order)
+  claim result.size() == dag.size()
+  claim every set: List<Bool> { result.will_list(set) == is_minimal(dag, study, set) }
 
   (scope, candidates) = narrow_down(dag, study)
+  prove every set: List<Bool> {
+    is_minimal(dag, study, set) == (scope.is_minimal(dag, set) and is_subset(set, candidates))
+  } by {
+    if is_minimal(dag, study, set) { minimal_is_relevant(dag, scope, set) }
+  }
+
   Alternatives(dag, scope, candidates, order)
 }
 

@@ -6,7 +6,7 @@
 // effect in separate regions, whichever way the remaining arrows point. See Darwiche, "Modeling and
 // Reasoning with Bayesian Networks".
 
-part proofs/sides
+part proofs/sides, proofs/nearness
 
 import ./dag { Dag, leads_on }
 import ./gates { Gates, allows_open_back_doors }
@@ -41,6 +41,14 @@ pub spec fn Scope.has_within(self, set: [Bool]) -> Bool {
   is_subset(@is_required, set) and set.size == @is_relevant.size and every node in 0..set.size {
     if set[node] { @is_relevant[node] and node != @cause and node != @effect }
   }
+}
+
+pub spec fn Scope.is_minimal(self, dag: Dag, set: [Bool]) -> Bool {
+  opaque
+
+  is_subset(@is_required, set)
+    and blocks_back_doors(dag, @cause, @effect, set)
+    and has_no_spare_member(dag, @cause, @effect, @is_required, set)
 }
 
 pub fn Scope.new(dag: Dag, cause: Size, effect: Size, is_required: [Bool]) -> Scope {
@@ -95,8 +103,7 @@ pub fn shrink(dag: Dag, scope: Scope, cut: [Bool]) -> List<Bool> {
   proved require scope.is_for(dag), scope.has_within(cut)
   proved require blocks_back_doors(dag, scope.cause, scope.effect, cut)
   claim is_subset(scope.is_required, result) and is_subset(result, cut)
-  claim blocks_back_doors(dag, scope.cause, scope.effect, result)
-  claim has_no_spare_member(dag, scope.cause, scope.effect, scope.is_required, result)
+  claim scope.is_minimal(dag, result) and scope.are_near(dag, cut, result)
 
   proof blocking_separates(dag, scope, cut)
   effect_region = region(dag, scope, cut, scope.effect)
@@ -117,6 +124,12 @@ pub fn shrink(dag: Dag, scope: Scope, cut: [Bool]) -> List<Bool> {
     }
   } by {
     is_needed(dag, scope, effect_region, cause_region, cut, near_effect, smaller, dropped)
+  }
+
+  prove every node in 0..dag.size() {
+    if near_effect[node] and not scope.is_required[node] { scope.is_near(dag, cut, node) }
+  } by {
+    border_is_near(dag, scope, cut, effect_region, node)
   }
 
   near_both

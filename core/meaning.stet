@@ -275,7 +275,7 @@ pub spec fn Problem.is_in_costs(self, diagram: Diagram, costs: [(Text, Int)]) ->
   }
 }
 
-// ---- Listings. `open_paths` and `open_back_doors` claim which paths these start with.
+// ---- Listings. The calls that return them claim what they start with.
 
 // Whether a path is still to come.
 pub spec fn OpenPaths.will_list(self, path: [Text]) -> Bool {
@@ -284,3 +284,15 @@ pub spec fn OpenPaths.will_list(self, path: [Text]) -> Bool {
 }
 
 pub spec fn OpenPaths.is_of(self, diagram: Diagram) -> Bool { identical(@diagram, diagram) }
+
+// Whether the set of these names is still to come.
+pub spec fn Adjustments.will_list(self, members: [Str]) -> Bool {
+  (every name in members { @diagram.has_variable(name) })
+    and @listing.will_list(@diagram.marked(members))
+}
+
+pub spec fn are_same_set(a: [Str], b: [Str]) -> Bool {
+  opaque
+
+  (every name in a { is_among(b, name) }) and every name in b { is_among(a, name) }
+}

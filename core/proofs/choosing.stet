@@ -147,3 +147,8 @@ proof fn same_obstacle(
     }
   }
 }
+
+proof fn same_sets(diagram: Diagram, a: [Str], a_set: [Bool], b: [Str], b_set: [Bool]) {
+  require diagram.marks(a_set, a), diagram.marks(b_set, b)
+  claim are_same_set(a, b) == (a_set == b_set)
+}
