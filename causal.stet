@@ -10,7 +10,7 @@ part core/meaning, core/proofs/meaning, core/proofs/choosing
 
 import ./core/adjustment { Study }
 import ./core/alternatives { Alternatives, has_every_node }
-import ./core/cheapest { Cost, max_cost }
+import ./core/cheapest { Cost, is_preferred, max_cost, max_nodes, total_of }
 import ./core/dag { Dag }
 import ./core/gates { Gates, allows_open_back_doors }
 import ./core/listing { Listing, is_wanted }
@@ -55,7 +55,7 @@ Problem is Shown {
 // Variables, and the arrows that say which of them directly cause which. It never changes.
 pub type Diagram { dag: Dag, names: List<Text>, nodes: Map<Text, Size>, is_measured: List<Bool> }
   claim @names.size == @dag.size() and @is_measured.size == @dag.size()
-  claim is_index(@nodes, @names)
+  claim is_index(@nodes, @names) and @names.size <= max_nodes
 
 // Builds a diagram from (cause, effect) pairs. Its variables are those that the arrows name, and
 // any others in `variables`. They all count as measured, apart from those in `unmeasured`.
@@ -547,7 +547,7 @@ pub fn Diagram.minimal_adjustments(
 fn Diagram.nodes_by_name(self) -> List<Size> {
   claim has_every_node(@dag, result)
 
-  List.filled_by(@names.size, node => Size(node)).sorted_by(node => @names[node][..])
+  @names.sorted().map(name => @nodes[name])
 }
 
 pub type Cheapest =
@@ -592,15 +592,52 @@ pub fn Diagram.cheapest_adjustment(
   study = @checked_study(cause, effect, required, ruled_out)
   by_node = @costs_by_node(costs)
   match adjustment.find_cheapest(@dag, study, by_node) {
-    :found(set) => :found(@names_in(set), cheapest.add_up(by_node, set))
-    :impossible(tried, nodes) =>
-      :impossible(Obstacle { given: @names_in(tried), path: @named_path(nodes) })
+    :found(set) => {
+      members = @names_in(set)
+      proof same_working(self, question, study, members, set)
+      proof same_total(self, costs, by_node, members, set, @names.size)
+      prove every other: List<Text> {
+        if @works(question, other) {
+          total_of(by_node, set) <= @total_cost(costs, other)
+            and if total_of(by_node, set) == @total_cost(costs, other) {
+              @is_nearer(question, members, other)
+            }
+        }
+      } by {
+        same_working(self, question, study, other, @marked(other))
+        same_total(self, costs, by_node, other, @marked(other), @names.size)
+        prove is_preferred(@dag, study.cause, study.effect, by_node, set, @marked(other))
+        if total_of(by_node, set) == @total_cost(costs, other) {
+          same_nearness(self, question, study, members, set, other, @marked(other))
+        }
+      }
+
+      :found(members, cheapest.add_up(by_node, set))
+    }
+    :impossible(tried, nodes) => {
+      obstacle = Obstacle { given: @names_in(tried), path: @named_path(nodes) }
+      proof same_obstacle(self, question, study, obstacle, tried, nodes)
+      :impossible(obstacle)
+    }
   }
 }
 
 fn Diagram.costs_by_node(self, costs: [(Text, Int)]) -> List<Cost> fails Problem {
+  claim succeeds == @accepts_costs(costs)
+  claim if fails problem { problem.is_in_costs(self, costs) }
+  claim if succeeds { @prices(result, costs) }
+
   var given: List<Cost?> = List.filled(@names.size, none)
-  for (name, amount) in costs {
+  for done, (name, amount) in costs {
+    invariant given.size == @names.size
+    invariant every i in 0..done {
+      @nodes.get(costs[i].0) is some(node) and given[node] is some(cost) and cost == costs[i].1
+    }
+
+    invariant every node in 0..given.size {
+      given[node] is none or any i in 0..done { costs[i].0 == @names[node] }
+    }
+
     node = @node_of(name)
     cost = Cost.of(amount) else fail :cost_out_of_range(name)
     if given[node] is some(earlier) and earlier != cost { fail :two_costs(name) }

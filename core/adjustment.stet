@@ -1,7 +1,7 @@
 // Sets of nodes to adjust for, by the back-door criterion.
 
 import ./alternatives { Alternatives, has_every_node }
-import ./cheapest { Cost }
+import ./cheapest { Cost, is_choice, is_preferred, max_nodes, part_costs_less }
 import ./cuts { Scope, minimal_is_relevant, wider_blocks }
 import ./dag { Dag }
 import ./gates { Gates, Tip }
@@ -138,11 +138,34 @@ pub fn find_minimal(dag: Dag, study: Study) -> Finding {
 
 // Returns the cheapest set that works, if any does.
 pub fn find_cheapest(dag: Dag, study: Study, costs: [Cost]) -> Finding {
-  proved require study.is_fair(dag), costs.size == dag.size()
+  proved require study.is_fair(dag), costs.size == dag.size(), costs.size <= max_nodes
+  claim match result {
+    :found(set) => works(dag, study, set) and every other: List<Bool> {
+      if works(dag, study, other) {
+        is_preferred(dag, study.cause, study.effect, costs, set, other)
+      }
+    }
+    :impossible(tried, path) => is_obstacle(dag, study, tried, path)
+  }
 
   (scope, candidates) = narrow_down(dag, study)
   if open_back_door(dag, study, candidates) is some(path) { return :impossible(candidates, path) }
-  :found(cheapest.within(dag, scope, candidates, costs))
+  set = cheapest.within(dag, scope, candidates, costs)
+
+  // A set that has other nodes than the candidates works without them, and then costs less.
+  prove every other: List<Bool> {
+    if works(dag, study, other) {
+      is_preferred(dag, study.cause, study.effect, costs, set, other)
+    }
+  } by {
+    part = range_list(0, dag.size()).map(node => other[node] and candidates[node])
+    wider_blocks(dag, scope, other, part)
+    part_costs_less(costs, part, other, costs.size)
+    prove is_choice(dag, scope, candidates, part)
+    prove is_preferred(dag, study.cause, study.effect, costs, set, part)
+  }
+
+  :found(set)
 }
 
 // Returns a listing of the minimal sets. `order` has every node, and decides which comes first.

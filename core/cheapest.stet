@@ -5,10 +5,15 @@
 // it, from and to each node that it ties. A required node also ties the cause to the effect, so
 // that its pipe has to be cut.
 
-import ./cuts { Scope }
+part proofs/cheapest
+
+import ./cuts { Scope, blocking_separates, far_side_is_apart, separating_blocks }
 import ./dag { Dag }
-import ./flows { Pipe, unlimited }
-import ./rule { is_in }
+import ./flows { Pipe, capacity_into, is_as_narrow, is_limited, unlimited }
+import ./rule { blocks_back_doors, is_in, is_shielded, is_subset }
+
+// No Map holds more names than this, so no total reaches `unlimited`.
+pub const max_nodes = 1 << 32
 
 pub const max_cost = 1_000_000_000
 
@@ -18,9 +23,40 @@ pub spec fn total_of(costs: [Cost], set: [Bool]) -> Int {
   range_list(0, costs.size).sum(node => if is_in(set, node) { costs[node] } else { 0 })
 }
 
+// Whether a set has the required nodes and only allowed ones, and blocks every back door.
+pub spec fn is_choice(dag: Dag, scope: Scope, allowed: [Bool], set: [Bool]) -> Bool {
+  is_subset(scope.is_required, set)
+    and is_subset(set, allowed)
+    and blocks_back_doors(dag, scope.cause, scope.effect, set)
+}
+
+// Whether `set` costs less than `other`, or else as much, and is nearer the effect.
+pub spec fn is_preferred(
+  dag: Dag,
+  cause: Int,
+  effect: Int,
+  costs: [Cost],
+  set: [Bool],
+  other: [Bool],
+) -> Bool {
+  total_of(costs, set) <= total_of(costs, other)
+    and if total_of(costs, set) == total_of(costs, other) {
+      every node in 0..other.size {
+        if other[node] and not is_in(set, node) { is_shielded(dag, cause, effect, set, node) }
+      }
+    }
+}
+
 pub fn add_up(costs: [Cost], set: [Bool]) -> Int {
+  proved require set.size == costs.size, costs.size <= max_nodes
+  claim result == total_of(costs, set)
+
   var total = 0
   for node, cost in costs {
+    invariant 0 <= total <= node * max_cost
+    invariant total
+      == range_list(0, node).sum(each => if is_in(set, each) { costs[each] } else { 0 })
+
     if set[node] { total += cost }
   }
 
@@ -30,18 +66,51 @@ pub fn add_up(costs: [Cost], set: [Bool]) -> Int {
 // Returns the cheapest part of `allowed` that still blocks every back door, and has the required
 // nodes. Of equally cheap sets, it's the one that's nearest the effect.
 pub fn within(dag: Dag, scope: Scope, allowed: [Bool], costs: [Cost]) -> List<Bool> {
+  proved require scope.is_for(dag),
+    scope.has_within(allowed),
+    is_choice(dag, scope, allowed, allowed)
+  proved require costs.size == dag.size(), costs.size <= max_nodes
+  claim is_choice(dag, scope, allowed, result)
+  claim every other: List<Bool> {
+    if is_choice(dag, scope, allowed, other) {
+      is_preferred(dag, scope.cause, scope.effect, costs, result, other)
+    }
+  }
+
   size = dag.size()
-  pipes = pipes_for(allowed, costs, ties_of(dag, scope))
+  ties = ties_of(dag, scope)
+  pipes = pipes_for(allowed, costs, ties)
   side = flows.narrowest_side(3 * size, pipes, scope.cause, scope.effect)
-  List.filled_by(size, node => not side[size + node] and side[2 * size + node])
+  set = List.filled_by(size, node => not side[size + node] and side[2 * size + node])
+  spec layout = Layout { dag, scope, allowed, costs, ties, pipes }
+  proof narrowest_is_cheapest(layout, side, set, allowed)
+  prove every other: List<Bool> {
+    if is_choice(dag, scope, allowed, other) {
+      is_preferred(dag, scope.cause, scope.effect, costs, set, other)
+    }
+  } by {
+    narrowest_is_cheapest(layout, side, set, other)
+  }
+
+  set
 }
 
 // Returns each node paired with each node that it ties.
 fn ties_of(dag: Dag, scope: Scope) -> List<(Size, Size)> {
+  proved require scope.is_for(dag)
+  claim are_ties(dag, scope, result)
+
   var ties = dag.arrows().filter(((parent, child)) => scope.keeps(parent, child))
-  for node, is_required in scope.is_required {
-    ties.push((node, node))
-    if is_required { ties.extend([(node, scope.cause), (node, scope.effect)]) }
+  for done, is_required in scope.is_required {
+    invariant every node: Size {
+      every tied: Size {
+        ties.has((node, tied))
+          == (is_kept(dag, scope, node, tied) or (node < done and is_tie(dag, scope, node, tied)))
+      }
+    }
+
+    ties.push((done, done))
+    if is_required { ties.extend([(done, scope.cause), (done, scope.effect)]) }
   }
 
   ties
@@ -49,6 +118,11 @@ fn ties_of(dag: Dag, scope: Scope) -> List<(Size, Size)> {
 
 // The network has the graph's nodes, then the start of each one's pipe, and then the end of each.
 fn pipes_for(allowed: [Bool], costs: [Cost], ties: [(Size, Size)]) -> List<Pipe> {
+  proved require allowed.size == costs.size, costs.size <= max_nodes
+  proved require every tie in ties { tie.0 < costs.size and tie.1 < costs.size }
+  claim are_pipes(allowed, costs, ties, result)
+  claim every pipe in result { pipe.from < 3 * costs.size and pipe.to < 3 * costs.size }
+
   size = costs.size
   own = List.filled_by(size, node => Pipe {
     from: size + node,

@@ -30,7 +30,7 @@ pub spec fn is_index(positions: Map<Text, Size>, names: [Text]) -> Bool {
 
 pub fn index_of(names: [Text]) -> Map<Text, Size> {
   proved require names.all_distinct(name => name)
-  claim is_index(result, names)
+  claim is_index(result, names) and result.size == names.size
 
   var positions = Map<Text, Size>()
   for at, name in names { positions[name] = at }

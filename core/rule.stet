@@ -93,3 +93,15 @@ pub spec fn has_no_spare_member(
     }
   }
 }
+
+// Whether the effect is independent of a node, given a set and the cause.
+pub spec fn is_shielded(dag: Dag, cause: Int, effect: Int, set: [Bool], node: Int) -> Bool {
+  opaque
+
+  0 <= cause < set.size and every path: List<Size> {
+    not (is_path(dag, path)
+      and path[0] == effect
+      and path[path.size - 1] == node
+      and is_open(dag, path, set.with_item_at(cause, true)))
+  }
+}

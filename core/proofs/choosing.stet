@@ -152,3 +152,65 @@ proof fn same_sets(diagram: Diagram, a: [Str], a_set: [Bool], b: [Str], b_set: [
   require diagram.marks(a_set, a), diagram.marks(b_set, b)
   claim are_same_set(a, b) == (a_set == b_set)
 }
+
+// Each node has the cost that its name was given.
+spec fn Diagram.prices(self, by_node: [Cost], costs: [(Text, Int)]) -> Bool {
+  by_node.size == @names.size
+    and every node, name in @names { by_node[node] == cost_of(costs, name) }
+}
+
+// The totals agree over the first `count` variables.
+proof fn same_total(
+  diagram: Diagram,
+  costs: [(Text, Int)],
+  by_node: [Cost],
+  members: [Str],
+  set: [Bool],
+  count: Int,
+) {
+  require diagram.prices(by_node, costs), diagram.marks(set, members), 0 <= count <= set.size
+  decreases count
+  claim diagram.names[..count].sum(name => if is_among(members, name) {
+    cost_of(costs, name)
+  } else {
+    0
+  }) == range_list(0, count).sum(node => if rule.is_in(set, node) { by_node[node] } else { 0 })
+
+  claim if count == set.size { diagram.total_cost(costs, members) == total_of(by_node, set) }
+
+  if count > 0 { same_total(diagram, costs, by_node, members, set, count - 1) }
+}
+
+proof fn same_nearness(
+  diagram: Diagram,
+  question: Question,
+  study: Study,
+  members: [Str],
+  set: [Bool],
+  other: [Str],
+  other_set: [Bool],
+) {
+  require diagram.asks(study, question),
+    diagram.marks(set, members),
+    diagram.marks(other_set, other)
+  require every node in 0..set.size {
+    if other_set[node] and not set[node] {
+      rule.is_shielded(diagram.dag, study.cause, study.effect, set, node)
+    }
+  }
+
+  claim diagram.is_nearer(question, members, other)
+
+  given = members + [question.cause]
+  fixed = set.with_item_at(study.cause, true)
+  starts = range_list(0, set.size).map(node => node == study.effect)
+  prove diagram.marks(fixed, given) and diagram.marks(starts, [question.effect])
+  prove every node in 0..set.size {
+    if other_set[node] and not set[node] {
+      diagram.are_separated([question.effect], [diagram.names[node]], given)
+    }
+  } by {
+    same_reach(diagram, [question.effect], given, starts, fixed, node)
+    prove rule.is_shielded(diagram.dag, study.cause, study.effect, set, node)
+  }
+}

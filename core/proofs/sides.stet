@@ -3,7 +3,7 @@
 part of cuts
 
 // Each arrow that's in scope and isn't cut has both of its ends on the same side.
-spec fn Scope.respects(self, dag: Dag, cut: [Bool], side: [Bool]) -> Bool {
+pub spec fn Scope.respects(self, dag: Dag, cut: [Bool], side: [Bool]) -> Bool {
   side.size == dag.size() and every parent in 0..dag.size() {
     every child in 0..dag.size() {
       if dag.has_arrow(parent, child)
@@ -17,7 +17,7 @@ spec fn Scope.respects(self, dag: Dag, cut: [Bool], side: [Bool]) -> Bool {
 }
 
 // The sides show that the cut keeps the cause apart from the effect.
-spec fn Scope.separates(self, dag: Dag, cut: [Bool], side: [Bool]) -> Bool {
+pub spec fn Scope.separates(self, dag: Dag, cut: [Bool], side: [Bool]) -> Bool {
   @respects(dag, cut, side) and is_in(side, @cause) != is_in(side, @effect)
 }
 
@@ -37,26 +37,35 @@ proof fn ancestors_are_relevant(dag: Dag, scope: Scope, parent: Int, child: Int)
   }
 }
 
-// An open back door stays on the cause's side, until it falls out of scope for good.
+// An open path that uses no cut arrow stays on the side where it starts, until it falls out of
+// scope for good.
 proof fn stays_on_its_side(
   dag: Dag,
   scope: Scope,
   cut: [Bool],
+  fixed: [Bool],
   side: [Bool],
   path: [Size],
   at: Int,
 ) {
-  require scope.is_for(dag), scope.has_within(cut), scope.respects(dag, cut, side)
-  require is_open_back_door(dag, path, scope.cause, scope.effect, cut), 0 <= at < path.size
+  require scope.is_for(dag), scope.respects(dag, cut, side), is_subset(fixed, scope.is_relevant)
+  require is_path(dag, path),
+    is_open(dag, path, fixed),
+    scope.is_relevant[path[0]],
+    0 <= at < path.size
+  require every i in 1..path.size {
+    min(path[i - 1], path[i]) != scope.cause and not is_in(cut, min(path[i - 1], path[i]))
+  }
+
   decreases at
   claim if scope.is_relevant[path[at]] {
-    side[path[at]] == side[scope.cause]
+    side[path[at]] == side[path[0]]
   } else {
     at > 0 and path[at - 1] < path[at]
   }
 
   if at > 0 {
-    stays_on_its_side(dag, scope, cut, side, path, at - 1)
+    stays_on_its_side(dag, scope, cut, fixed, side, path, at - 1)
     before = path[at - 1]
     here = path[at]
     parent = min(before, here)
@@ -65,7 +74,7 @@ proof fn stays_on_its_side(
   }
 }
 
-proof fn separating_blocks(dag: Dag, scope: Scope, cut: [Bool], side: [Bool]) {
+pub proof fn separating_blocks(dag: Dag, scope: Scope, cut: [Bool], side: [Bool]) {
   require scope.is_for(dag), scope.has_within(cut), scope.separates(dag, cut, side)
   claim blocks_back_doors(dag, scope.cause, scope.effect, cut)
 
@@ -74,7 +83,28 @@ proof fn separating_blocks(dag: Dag, scope: Scope, cut: [Bool], side: [Bool]) {
       side[scope.effect] == side[scope.cause]
     }
   } by {
-    stays_on_its_side(dag, scope, cut, side, path, path.size - 1)
+    stays_on_its_side(dag, scope, cut, cut, side, path, path.size - 1)
+  }
+}
+
+// Given a cut and the cause, the effect is independent of a relevant node on the cause's side.
+pub proof fn far_side_is_apart(dag: Dag, scope: Scope, cut: [Bool], side: [Bool], node: Int) {
+  require scope.is_for(dag), scope.has_within(cut), scope.respects(dag, cut, side)
+  require is_in(scope.is_relevant, node), node != scope.cause, not cut[node]
+  require side[node] != side[scope.effect]
+  claim is_shielded(dag, scope.cause, scope.effect, cut, node)
+
+  fixed = cut.with_item_at(scope.cause, true)
+  prove dag.leads(scope.cause, scope.cause) and dag.leads(scope.effect, scope.effect)
+  prove every path: List<Size> {
+    if is_path(dag, path)
+        and path[0] == scope.effect
+        and path[path.size - 1] == node
+        and is_open(dag, path, fixed) {
+      side[node] == side[scope.effect]
+    }
+  } by {
+    stays_on_its_side(dag, scope, cut, fixed, side, path, path.size - 1)
   }
 }
 
@@ -215,7 +245,7 @@ spec fn gates_behind(dag: Dag, cause: Size, fixed: [Bool]) -> Gates {
 }
 
 // If every back door is blocked, the nodes that open paths reach from the cause are one side.
-proof fn blocking_separates(dag: Dag, scope: Scope, fixed: [Bool]) {
+pub proof fn blocking_separates(dag: Dag, scope: Scope, fixed: [Bool]) {
   require scope.is_for(dag), is_subset(scope.is_required, fixed), not fixed[scope.effect]
   require blocks_back_doors(dag, scope.cause, scope.effect, fixed)
   claim any side: List<Bool> { scope.separates(dag, fixed, side) }
