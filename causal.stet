@@ -79,8 +79,6 @@ pub fn Diagram.new(arrows: [(Text, Text)], unmeasured: [Str] = [], variables: [S
   // A misspelled name can't be let through, or the variable that was meant would count as measured.
   var is_measured = List.filled(names.size, true)
   for done, name in unmeasured {
-    invariant is_measured.size == names.size
-
     // Only the names so far have been marked.
     invariant every node in 0..names.size {
       is_measured[node] == not is_among(unmeasured[..done], names[node])
@@ -465,13 +463,10 @@ pub Adjustments is Iterator {
 
     set = try @listing.next()
     members = @diagram.names_in(set)
-    prove @diagram.marked(members) == set
     prove every other: List<Text> {
       if every name in other { @diagram.has_variable(name) } {
         are_same_set(other, members) == (@diagram.marked(other) == set)
       }
-    } by {
-      same_sets(@diagram, other, @diagram.marked(other), members, set)
     }
 
     members
@@ -497,10 +492,6 @@ pub fn Adjustments.first_items(take self, count: Size) -> List<List<Text>> {
   spec all = self
   var sets = List<List<Text>>()
   while sets.size < count and @next() is some(members) {
-    invariant every at, each in sets {
-      all.will_list(each) and every earlier in 0..at { not are_same_set(each, sets[earlier]) }
-    }
-
     invariant every other: List<Text> {
       @will_list(other)
         == (all.will_list(other) and every each in sets { not are_same_set(other, each) })
@@ -604,9 +595,7 @@ pub fn Diagram.cheapest_adjustment(
             }
         }
       } by {
-        same_working(self, question, study, other, @marked(other))
         same_total(self, costs, by_node, other, @marked(other), @names.size)
-        prove is_preferred(@dag, study.cause, study.effect, by_node, set, @marked(other))
         if total_of(by_node, set) == @total_cost(costs, other) {
           same_nearness(self, question, study, members, set, other, @marked(other))
         }
@@ -629,7 +618,6 @@ fn Diagram.costs_by_node(self, costs: [(Text, Int)]) -> List<Cost> fails Problem
 
   var given: List<Cost?> = List.filled(@names.size, none)
   for done, (name, amount) in costs {
-    invariant given.size == @names.size
     invariant every i in 0..done {
       @nodes.get(costs[i].0) is some(node) and given[node] is some(cost) and cost == costs[i].1
     }

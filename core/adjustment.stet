@@ -161,7 +161,6 @@ pub fn find_cheapest(dag: Dag, study: Study, costs: [Cost]) -> Finding {
     part = range_list(0, dag.size()).map(node => other[node] and candidates[node])
     wider_blocks(dag, scope, other, part)
     part_costs_less(costs, part, other, costs.size)
-    prove is_choice(dag, scope, candidates, part)
     prove is_preferred(dag, study.cause, study.effect, costs, set, part)
   }
 

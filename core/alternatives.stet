@@ -79,10 +79,10 @@ fn Branch.split(edit self, dag: Dag, scope: Scope, order: [Size]) -> Branch? {
       proof stay_near(dag, scope, @allowed, @nearest, allowed, @chosen)
       without = Branch.of(dag, scope, @chosen, allowed)
       @chosen[node] = true
+
+      // Each of the branch's sets either has this node or lacks it.
       prove every set: List<Bool> {
         Int(before.has(set)) == Int(@has(set)) + Int(is_between(before.chosen, set, allowed))
-      } by {
-        splits_in_two(before, self, allowed, node, set)
       }
 
       if without is not none { return without }

@@ -53,10 +53,6 @@ pub fn add_up(costs: [Cost], set: [Bool]) -> Int {
 
   var total = 0
   for node, cost in costs {
-    invariant 0 <= total <= node * max_cost
-    invariant total
-      == range_list(0, node).sum(each => if is_in(set, each) { costs[each] } else { 0 })
-
     if set[node] { total += cost }
   }
 

@@ -127,12 +127,6 @@ pub fn shrink(dag: Dag, scope: Scope, cut: [Bool]) -> List<Bool> {
     is_needed(dag, scope, effect_region, cause_region, cut, near_effect, smaller, dropped)
   }
 
-  prove every node in 0..dag.size() {
-    if near_effect[node] and not scope.is_required[node] { scope.is_near(dag, cut, node) }
-  } by {
-    border_is_near(dag, scope, cut, effect_region, node)
-  }
-
   near_both
 }
 

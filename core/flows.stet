@@ -53,7 +53,6 @@ pub fn narrowest_side(size: Size, pipes: [Pipe], source: Size, sink: Size) -> Li
   network = Network(size, pipes)
   var flow = Flow.new(network, source)
   loop {
-    invariant flow.is_sound(network, source)
     decreases unlimited - flow.held[sink]
 
     ways = Ways.find(network, flow.carried, sink)
@@ -94,15 +93,6 @@ fn Network.new(size: Size, pipes: [Pipe]) -> Network {
 
   var touching = List.filled(size, List<Size>())
   for at, pipe in pipes {
-    invariant touching.size == size
-    invariant every i in 0..at {
-      touching[pipes[i].from].has(i) and touching[pipes[i].to].has(i)
-    }
-
-    invariant every node, positions in touching {
-      every i in positions { i < pipes.size and pipes[i].touches(node) }
-    }
-
     touching[pipe.from].push(at)
     touching[pipe.to].push(at)
   }
@@ -147,8 +137,9 @@ fn Ways.find(network: Network, carried: [Amount], sink: Size) -> Ways {
 
   // Each node is found at most once.
   for done in 0..size {
-    invariant ways.are_open(network, carried, sink) and done <= ways.order.size
     invariant if done < ways.order.size { ways.end_near(ways.order[done]) }
+
+    // Every pipe of the nodes so far has been followed.
     invariant every i in 0..done { ways.has_explored(network, carried, ways.order[i]) }
 
     node = ways.order.get(done) else break
@@ -183,17 +174,10 @@ fn Ways.follow(edit self, network: Network, carried: [Amount], sink: Size, node:
   if @distances[other] is none {
     @distances[other] = further
     @order.push(other)
-    prove @is_step(network, carried, other, at)
   }
 
   if @distances[other] == further {
     @outlets[other] = min(@outlets[other] + min(room, @outlets[node]), unlimited)
-  }
-
-  prove every each in 0..@distances.size {
-    every step in 0..carried.size {
-      if (old self).is_step(network, carried, each, step) { @is_step(network, carried, each, step) }
-    }
   }
 }
 
@@ -251,7 +235,6 @@ fn Flow.pass_on(edit self, network: Network, ways: Ways, source: Size, node: Siz
 
   touching = network.touching[node]
   for done, at in touching {
-    invariant @is_sound(network, source) and @spares_others(old self, network, node)
     invariant @has_passed_on(old self, ways, node)
       or (@carried == old @carried
         and @held == old @held

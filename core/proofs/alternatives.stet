@@ -42,23 +42,8 @@ proof fn none_is_allowed(dag: Dag, scope: Scope, allowed: [Bool]) {
   }
 }
 
-// A set either has a node or lacks it.
-proof fn splits_in_two(before: Branch, after: Branch, allowed: [Bool], node: Size, set: [Bool]) {
-  require before.covers(before.nearest), node < before.nearest.size
-  require before.nearest[node], not before.chosen[node]
-  require after.allowed == before.allowed, after.nearest == before.nearest
-  require after.chosen == before.chosen.with_item_at(node, true)
-  require allowed == before.allowed.with_item_at(node, false)
-  claim Int(before.has(set)) == Int(after.has(set)) + Int(is_between(before.chosen, set, allowed))
-}
-
 // No other minimal set has all the members of the nearest one.
 proof fn is_used_up(dag: Dag, scope: Scope, branch: Branch) {
   require branch.is_sound(dag, scope), is_subset(branch.nearest, branch.chosen)
-  claim every set: List<Bool> { not (scope.is_minimal(dag, set) and branch.has(set)) } by {
-    if scope.is_minimal(dag, set) and branch.covers(set) {
-      prove is_subset(branch.nearest, set)
-      prove every node in 0..set.size { set[node] == branch.nearest[node] }
-    }
-  }
+  claim every set: List<Bool> { not (scope.is_minimal(dag, set) and branch.has(set)) }
 }

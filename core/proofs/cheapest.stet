@@ -130,30 +130,9 @@ proof fn set_gives_cut(layout: Layout, set: [Bool], sides: [Bool]) {
 
   Layout { costs, ties, pipes, .. } = layout
   side = layout.side_for(set, sides)
-  prove every tie in ties { set[tie.0] or sides[tie.0] == sides[tie.1] }
-  prove every at in 0..pipes.size { pipes[at].enters(side) == is_in(set, at) } by {
-    if at >= costs.size {
-      tie = ties[
-        if at < costs.size + ties.size { at - costs.size } else { at - costs.size - ties.size }
-      ]
-      prove set[tie.0] or sides[tie.0] == sides[tie.1]
-    }
-  }
+  prove every at in 0..pipes.size { pipes[at].enters(side) == is_in(set, at) }
 
   capacity_is_total(layout, side, set, pipes.size)
-  sum_bounds(
-    range_list(0, costs.size),
-    node => if is_in(set, node) { costs[node] } else { 0 },
-    0,
-    max_cost,
-  )
-}
-
-proof fn no_unlimited_pipe_enters(pipes: [Pipe], side: [Bool], at: Int) {
-  require capacity_into(pipes, side) < unlimited, 0 <= at < pipes.size
-  claim not (pipes[at].enters(side) and pipes[at].capacity == unlimited)
-
-  sum_without(pipes, at, pipe => if pipe.enters(side) { pipe.capacity } else { 0 })
 }
 
 // The set has the nodes whose own pipes enter the side.
@@ -176,12 +155,8 @@ proof fn cut_gives_set(layout: Layout, side: [Bool], set: [Bool]) {
   claim every node in 0..size { set[node] or side[node] == side[size + node] }
 
   Layout { dag, scope, ties, pipes, .. } = layout
-  prove every at in 0..pipes.size {
-    not (pipes[at].enters(side) and pipes[at].capacity == unlimited)
-  } by {
-    no_unlimited_pipe_enters(pipes, side, at)
-  }
 
+  // No unlimited pipe is cut, so a node that isn't a member keeps all that it ties on one side.
   prove every at, tie in ties {
     (side[tie.1] or not side[size + tie.0]) and (side[2 * size + tie.0] or not side[tie.1])
   } by {
@@ -191,29 +166,6 @@ proof fn cut_gives_set(layout: Layout, side: [Bool], set: [Bool]) {
   prove every node in 0..size {
     every tied in 0..size {
       if is_tie(dag, scope, node, tied) { set[node] or side[tied] == side[size + node] }
-    }
-  }
-
-  prove every node in 0..size { set[node] or side[node] == side[size + node] } by {
-    prove is_tie(dag, scope, node, node)
-  }
-
-  prove every node in 0..size {
-    if scope.is_required[node] { set[node] }
-  } by {
-    prove is_tie(dag, scope, node, scope.cause) and is_tie(dag, scope, node, scope.effect)
-  }
-
-  prove every node in 0..size {
-    if set[node] { layout.allowed[node] }
-  } by {
-    prove pipes[node].enters(side)
-  }
-
-  prove every at in 0..pipes.size { pipes[at].enters(side) == is_in(set, at) } by {
-    if at >= size {
-      tie = ties[if at < size + ties.size { at - size } else { at - size - ties.size }]
-      prove pipes[at].capacity == unlimited
     }
   }
 
@@ -244,16 +196,13 @@ proof fn narrowest_is_cheapest(layout: Layout, side: [Bool], set: [Bool], other:
         and is_preferred(dag, scope.cause, scope.effect, layout.costs, set, other)
     }
   } by {
-    other_side = layout.side_for(other, sides)
     set_gives_cut(layout, other, sides)
-    prove is_as_narrow(layout.pipes, scope.cause, side, other_side)
     cut_gives_set(layout, side, set)
     separating_blocks(dag, scope, set, side[..size])
     if total_of(layout.costs, set) == total_of(layout.costs, other) {
       prove every node in 0..size {
         if other[node] and not set[node] { is_shielded(dag, scope.cause, scope.effect, set, node) }
       } by {
-        prove not other_side[size + node] and not side[size + node]
         far_side_is_apart(dag, scope, set, side[..size], node)
       }
     }

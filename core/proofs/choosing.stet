@@ -85,8 +85,6 @@ proof fn same_minimal(
       kept = diagram.unmarked(smaller)
       same_blocking(diagram, cause, effect, kept, study, smaller)
       prove every name in question.required { is_among(kept, name) }
-      prove every name in kept { is_among(members, name) }
-      prove is_among(members, diagram.names[dropped]) and not is_among(kept, diagram.names[dropped])
     }
   }
 }
@@ -128,10 +126,7 @@ proof fn same_obstacle(
   prove every name: Text {
     obstacle.given.has(name) == diagram.is_candidate(question, name)
   } by {
-    if diagram.nodes.get(name) is some(node) {
-      prove obstacle.given.has(name) == tried[node]
-      prove tried[node] == diagram.is_candidate(question, name)
-    }
+    if diagram.nodes.get(name) is some(node) { prove obstacle.given.has(name) == tried[node] }
   }
 
   prove every node in 0..tried.size {
@@ -146,11 +141,6 @@ proof fn same_obstacle(
       same_working(diagram, question, study, members, diagram.marked(members))
     }
   }
-}
-
-proof fn same_sets(diagram: Diagram, a: [Str], a_set: [Bool], b: [Str], b_set: [Bool]) {
-  require diagram.marks(a_set, a), diagram.marks(b_set, b)
-  claim are_same_set(a, b) == (a_set == b_set)
 }
 
 // Each node has the cost that its name was given.
@@ -204,13 +194,11 @@ proof fn same_nearness(
   given = members + [question.cause]
   fixed = set.with_item_at(study.cause, true)
   starts = range_list(0, set.size).map(node => node == study.effect)
-  prove diagram.marks(fixed, given) and diagram.marks(starts, [question.effect])
   prove every node in 0..set.size {
     if other_set[node] and not set[node] {
       diagram.are_separated([question.effect], [diagram.names[node]], given)
     }
   } by {
     same_reach(diagram, [question.effect], given, starts, fixed, node)
-    prove rule.is_shielded(diagram.dag, study.cause, study.effect, set, node)
   }
 }

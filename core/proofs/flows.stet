@@ -179,7 +179,6 @@ proof fn two_hold_little(flow: Flow, network: Network, source: Int, a: Size, b: 
   claim flow.held[a] + flow.held[b] <= unlimited
 
   all = flow.held.map(_ => true)
-  prove flow.balances(network.pipes, source, all)
   sum_bounds(
     range_list(0, network.pipes.size),
     at => brought(network.pipes, flow.carried, all, at),
@@ -265,12 +264,10 @@ proof fn is_inside(
   claim is_in(side, node)
 
   if node != sink {
-    prove ways.has_step(network, carried, node)
     prove every at in 0..carried.size {
       if ways.is_step(network, carried, node, at) { is_in(side, node) }
     } by {
       is_inside(network, carried, ways, sink, side, network.pipes[at].other_end(node))
-      prove not has_slack(network.pipes, carried, side, at)
     }
   }
 }
@@ -301,13 +298,12 @@ proof fn none_is_narrower(
   holds_at_least(flow.held, side, sink)
   capacity_limits(pipes, flow.carried, found, pipes.size)
   capacity_limits(pipes, flow.carried, side, pipes.size)
-  prove pipes[..pipes.size] == pipes
   prove every at in 0..pipes.size { not has_slack(pipes, flow.carried, found, at) } by {
     prove if found[pipes[at].from] { ways.has_followed(network, flow.carried, pipes[at].from, at) }
     prove if found[pipes[at].to] { ways.has_followed(network, flow.carried, pipes[at].to, at) }
   }
 
-  prove capacity_into(pipes, found) >= 0
+  // The side that was found is full, so its capacity is all that has come through.
   prove not found[source] and capacity_into(pipes, found) == flow.held[sink]
   if capacity_into(pipes, found) == capacity_into(pipes, side) {
     prove every node in 0..found.size {

@@ -120,6 +120,5 @@ proof fn leaves_by_a_tip(
   if begin_alike(path, listed, fork) {
     prove path[fork - 1] == listed[fork - 1] and fork < path.size
     prove gates.step(gates.tip_at(path, fork - 1), path[fork]) is not none
-    prove begin_alike(path, listed, fork + 1) == (path[fork] == listed[fork])
   }
 }

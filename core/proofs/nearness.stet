@@ -25,11 +25,6 @@ spec fn Scope.is_split(self, dag: Dag, side: [Bool], node: Int) -> Bool {
   any child in 0..dag.size() { @crosses(dag, side, node, child) }
 }
 
-proof fn border_is_near(dag: Dag, scope: Scope, cut: [Bool], region: [Bool], node: Int) {
-  require scope.holds_together(dag, cut, scope.effect, region), scope.is_split(dag, region, node)
-  claim scope.is_near(dag, cut, node)
-}
-
 // The effect's region only grows as fewer arrows are cut.
 pub proof fn stay_near(
   dag: Dag,
@@ -41,10 +36,6 @@ pub proof fn stay_near(
 ) {
   require scope.are_near(dag, cut, set), is_subset(smaller_cut, cut), is_subset(smaller_set, set)
   claim scope.are_near(dag, smaller_cut, smaller_set)
-
-  prove every side: List<Bool> {
-    if scope.respects(dag, smaller_cut, side) { scope.respects(dag, cut, side) }
-  }
 }
 
 // If the nearest set lacked a near member of another, joining their sides would show that the other
@@ -69,7 +60,6 @@ proof fn joins_sides(
   effect = scope.effect
   prove scope.respects(dag, cut, near_side) and scope.respects(dag, cut, side)
   prove not scope.is_split(dag, near_side, node)
-  prove near_side[node] == near_side[effect]
   prove every other in 0..dag.size() {
     if nearest[other] and not set[other] { side[other] == side[effect] }
   } by {
@@ -78,7 +68,6 @@ proof fn joins_sides(
 
   joined = range_list(0, dag.size())
     .map(other => side[other] == side[effect] or near_side[other] == near_side[effect])
-  prove scope.respects(dag, set.with_item_at(node, false), joined)
   separating_blocks(dag, scope, set.with_item_at(node, false), joined)
 }
 
@@ -110,8 +99,6 @@ pub proof fn nearest_has(
     } by {
       joins_sides(dag, scope, cut, nearest, near_side, set, side, node)
     }
-
-    prove is_subset(scope.is_required, smaller) and is_subset(smaller, set) and not smaller[node]
   }
 }
 
@@ -122,12 +109,6 @@ pub proof fn minimal_is_relevant(dag: Dag, scope: Scope, set: [Bool]) {
   claim scope.has_within(set)
 
   relevant_part = range_list(0, dag.size()).map(node => set[node] and scope.is_relevant[node])
-  prove every node in 0..dag.size() {
-    if scope.is_required[node] { scope.is_relevant[node] }
-  } by {
-    prove dag.leads(node, node)
-  }
 
   wider_blocks(dag, scope, set, relevant_part)
-  prove is_subset(scope.is_required, relevant_part) and is_subset(relevant_part, set)
 }

@@ -95,7 +95,6 @@ pub proof fn far_side_is_apart(dag: Dag, scope: Scope, cut: [Bool], side: [Bool]
   claim is_shielded(dag, scope.cause, scope.effect, cut, node)
 
   fixed = cut.with_item_at(scope.cause, true)
-  prove dag.leads(scope.cause, scope.cause) and dag.leads(scope.effect, scope.effect)
   prove every path: List<Size> {
     if is_path(dag, path)
         and path[0] == scope.effect
