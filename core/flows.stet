@@ -52,8 +52,10 @@ pub fn narrowest_side(size: Size, pipes: [Pipe], source: Size, sink: Size) -> Li
 
   network = Network(size, pipes)
   var flow = Flow.new(network, source)
-  loop {
-    decreases unlimited - flow.held[sink]
+
+  // This limit is never approached. It lets `stet add` see that the loop ends, without a proof.
+  for rounds in 0..unlimited + 1 {
+    invariant rounds <= flow.held[sink]
 
     ways = Ways.find(network, flow.carried, sink)
     if ways.order[1..].all(node => flow.held[node] == 0) {
@@ -69,6 +71,8 @@ pub fn narrowest_side(size: Size, pipes: [Pipe], source: Size, sink: Size) -> Li
 
     flow.drain(network, ways, source, sink)
   }
+
+  never  // Each round brings the sink more, and it can't hold more than there is.
 }
 
 type Network {
