@@ -45,16 +45,56 @@ demo/main.stet is a longer example. Build and run it with `stet run demo/main.st
 | `open_paths(start, end, given)` | Iterates over the open paths, shortest first. |
 | `open_back_doors(cause, effect, given)` | The same, for just those that enter the cause from behind. |
 | `check_adjustment(cause, effect, members)` | Returns `:valid`, or why not: `:affected(name)`, `:leaves_open(path)` or `:unmeasured(name)`. |
-| `find_adjustment(cause, effect)` | Returns `:minimal(names)`, or `:impossible` with a path that shows why. |
+| `find_adjustment(cause, effect, required, ruled_out)` | Suggests a set as `:minimal(names)`, or returns `:impossible` with a path that shows why. |
+| `minimal_adjustments(cause, effect, required, ruled_out)` | Iterates over the alternatives, which are all the minimal sets. |
+| `cheapest_adjustment(cause, effect, required, ruled_out, costs)` | Returns `:found(names, total)`, or `:impossible`. |
 
-A minimal set has no member to spare, but a different set may be smaller. A call fails with a
-`Problem` if the arrows form a loop, a name isn't in the diagram, a question gives a variable two
-roles, or a text can't be read.
+A call fails with a `Problem` if the arrows form a loop, a name isn't in the diagram, a question gives
+a variable two roles, a condition or a cost is refused, or a text can't be read.
 
 A verdict, a check or a suggestion takes time in proportion to the diagram's size. There can be
 exponentially many open paths, so they're found one at a time, and each costs up to a search for each
 of its variables. Take `.first_items(10)` of them, or `.list()` if the diagram is small. Very long
 paths are slow: ten with 1,000 arrows each took 0.2 s, and ten with 10,000 took about 15 s.
+
+## Choosing among adjustments
+The last three calls take two conditions, which can be left out. A set *works* if it's a valid
+adjustment, has every variable in `required`, and has none in `ruled_out`. It's *minimal* if it works
+and no members can be dropped, required ones aside, though a different set may be smaller.
+
+If your study was restricted on some variable, require it. It's held fixed like any member, so it can
+open a path that the others must block. Requiring a variable that the cause affects, or one that's
+unmeasured, is refused.
+
+```stet
+import local/causal { Diagram }
+
+fn main() {
+  diagram = Diagram.parse("x <- a -> m <- b -> y; x -> y")
+
+  // Prints "b, m" and "a, m".
+  for names in diagram.minimal_adjustments("x", "y", required: ["m"]).first_items(10) {
+    Console.print(names.join(", "))
+  }
+
+  // Prints "a, m costs 2".
+  match diagram.cheapest_adjustment("x", "y", required: ["m"], costs: [("b", 5)]) {
+    :found(names, total) => Console.print("{names.join(", ")} costs {total}")
+    :impossible(obstacle) => Console.print("no set works, because of {obstacle.path}")
+  }
+}
+```
+There can be exponentially many alternatives, so they're found one at a time. If nothing needs
+adjusting there's one, the empty set, and if no set works there are none.
+
+A cost is from 1 to 1,000,000,000, and a variable without one costs 1, so with no costs you get a
+smallest set. Any of the diagram's variables can have a cost, so one price list serves every question.
+The total counts the required members. Of equally cheap sets you get the one nearest the effect.
+
+With 1,000 variables and 3,000 arrows, the slowest diagrams that we tried took 0.04 s for the cheapest
+set and 0.13 s for ten alternatives. Either can take quadratic time on far larger ones. Finding that a
+set of 10,000 members had no alternative took 0.4 s, and the cheapest set took 3 s where there were
+back doors of 3,000 different lengths.
 
 ## Writing a diagram
 ```text
@@ -77,7 +117,8 @@ Two slips can hide a common cause, and neither is refused:
 
 ## What's proved
 The claims are on the calls in causal.stet, in terms of the names that you gave. core/meaning.stet
-defines a path, when one is open, and a valid adjustment. They hold for every diagram.
+defines a path, when one is open, a valid adjustment, and when a set works or is minimal. They hold
+for every diagram.
 
 **The diagram**
 - It has exactly the variables, arrows and unmeasured variables that `Diagram.new` was given, and
@@ -86,8 +127,9 @@ defines a path, when one is open, and a valid adjustment. They hold for every di
   that it shows is really there. `Diagram.parse` does all the same with what it has read.
 
 **Every question**
-- It's refused exactly when it has an unknown name or gives a variable two roles, and the refusal
-  names such a variable.
+- It's refused exactly when it has an unknown name, gives a variable two roles, requires one that's
+  unmeasured or that the cause affects, or has a cost that's out of range or two different costs for
+  one variable. The refusal names such a variable, and its reason is true.
 - Each path in an answer repeats no variable, and shows each arrow the way that it was drawn.
 
 **Independence**
@@ -106,11 +148,17 @@ defines a path, when one is open, and a valid adjustment. They hold for every di
 - A proposed set is accepted exactly when it blocks every path that enters the cause from behind, and
   has nothing that's unmeasured or that the cause affects. The reason for a refusal is true, and is
   the first kind that applies.
-- A suggested set meets those same conditions. If any of its members are dropped, one of those paths
-  is open.
-- `:impossible` is only returned if no set meets them. Its set is exactly the measured ancestors of
-  the cause or the effect, apart from those two and what the cause affects, and its path enters the
-  cause from behind and is open under that set.
+- A suggested set works: it would be accepted, has all that's required and has nothing that's ruled
+  out. If any of its members are dropped, required ones aside, one of those paths is open.
+- `minimal_adjustments` lists every minimal set, once each, and nothing else. Its `first_items` only
+  returns fewer than you asked for if those are all that are left.
+- The cheapest set works, its total is the sum of its members' costs, and no set that works costs
+  less. Given it and the cause, the effect is independent of the remaining members of each set that
+  works and costs the same.
+- `:impossible` is only returned if no set works. Its set has all that's required and nothing that's
+  ruled out, and its path enters the cause from behind and is open under that set. The set's other
+  members are exactly the measured ancestors of the cause, the effect or a required variable, apart
+  from the cause, the effect, what the cause affects and what's ruled out.
 
 **Panics and endless loops**
 - Each of the package's calls ends without a panic, if memory doesn't run out. Your own code can
@@ -130,9 +178,11 @@ own loops over `next`. They assume the claims of Stet's libraries.
 - That a path is a shortest one, and that a listing comes shortest first.
 - That lists of names or arrows are sorted and have no repeats.
 - Which minimal set is suggested.
+- That the alternatives' order doesn't depend on the order of the arrows or names that you gave.
 - How paths and problems print. Paths and loops with odd names are printed and read back.
-- That calls are quick. test/large.stet has diagrams of up to 400,000 variables, but it lists no long
-  path that has many side branches, which is the slow case.
+- That calls are quick. test/choosing.stet times the cheapest set and ten alternatives with 1,000
+  variables and 3,000 arrows, in several shapes and with several price lists. test/large.stet has
+  diagrams of up to 400,000 variables, but none of the slow cases that are described above.
 
-The tests also compare answers with a model that lists and judges every path. They try every way to
-draw arrows among five variables, and random diagrams of up to nine.
+The tests also compare answers with a model that lists and judges every path and every set. They try
+every way to draw arrows among five variables, and random diagrams of up to ten.
