@@ -48,8 +48,8 @@ None.
 - Requiring a variable that the cause affects, or one that's unmeasured, is refused. Ruling it out, or
   giving it a cost, is allowed.
 - A question's mistakes are reported one at a time: an unknown name or two roles first, then a required
-  variable that's affected, then one that's unmeasured, and then the first bad entry among the costs.
-  A bad cost is refused even if no set works, or its variable can't be a member.
+  variable that's affected, and then one that's unmeasured. The costs and their names are checked last,
+  in order. A bad cost is refused even if no set works, or its variable can't be a member.
 - If no set works, the set that's shown has the required variables, and each ancestor of those, the
   cause or the effect that could be adjusted for and isn't ruled out.
 - The order of the alternatives doesn't depend on the order of the arrows or names that were given.
