@@ -8,7 +8,8 @@ None.
 2. If I'm told that they may be dependent, I'm shown a path that's open under the set that I gave.
 3. An adjustment that's offered or accepted blocks every path that enters the cause from behind.
 4. It includes nothing that the cause affects, and nothing that I haven't measured.
-5. No member can be dropped from a suggested adjustment, apart from those that I required.
+5. No member can be dropped from a suggested adjustment, apart from those that I required. That goes
+   for the cheapest set too, even if the member costs 0.
 6. I'm only told that it's impossible if no set works: none is valid and meets my conditions.
 7. A loop of arrows, or a name that the diagram doesn't have, is refused and never guessed at.
 8. A diagram has just the arrows, variables and unmeasured variables that I gave, and an answer shows
@@ -53,9 +54,12 @@ None.
 - If no set works, the set that's shown has the required variables, and each ancestor of those, the
   cause or the effect that could be adjusted for and isn't ruled out.
 - The order of the alternatives doesn't depend on the order of the arrows or names that were given.
-- A cost is from 1 to 1,000,000,000, and is 1 if it's left out. One that's given twice counts once, and
-  two different ones are refused. A total counts the required members.
-- Among equally cheap sets, the cheapest is the one nearest the effect: given it and the cause, the
-  effect is independent of the others' remaining members.
+- A cost is from 0 to 1,000,000,000, and is 1 if it's left out. One that's given twice counts once, and
+  two different ones are refused, even if one is 0. A total counts the required members, and can be 0
+  for a set that isn't empty.
+- Costing 0 doesn't make a variable usable, if it's unmeasured, ruled out or affected by the cause.
+- Among equally cheap alternatives, the cheapest is the one nearest the effect: given it and the cause,
+  the effect is independent of the others' remaining members. A set with a spare member that costs 0
+  isn't an alternative, so it doesn't take part in a tie.
 - With 1,000 variables and 3,000 arrows, the cheapest and the first ten alternatives each take under
   two seconds. Listing very long paths may be slow.
