@@ -45,7 +45,7 @@ Problem is Shown {
       :required_affected(name) => "\"{name}\" can't be required, because the cause affects it"
       :required_unmeasured(name) => "\"{name}\" can't be required, because it's unmeasured"
       :cost_out_of_range(name) =>
-        "the cost of \"{name}\" has to be from 1 to {max_cost.with_commas()}"
+        "the cost of \"{name}\" has to be from 0 to {max_cost.with_commas()}"
       :two_costs(name) => "\"{name}\" can't have two different costs"
       :syntax(error) => "line {error.line}, column {error.column}: {error.message}"
     }
@@ -546,8 +546,8 @@ pub type Cheapest =
   | impossible(Obstacle)
 
 // Finds the set that costs least, of all the valid ones that meet the conditions. `costs` has
-// (name, cost) pairs, and a variable that isn't there costs 1. Of equally cheap sets, it returns
-// the one that's nearest the effect.
+// (name, cost) pairs, and a variable that isn't there costs 1. Give 0 for one that's already on
+// file. The set is always minimal, and of equally cheap ones it's the nearest to the effect.
 pub fn Diagram.cheapest_adjustment(
   self,
   cause: Str,

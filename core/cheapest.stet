@@ -17,7 +17,7 @@ pub const max_nodes = 1 << 32
 
 pub const max_cost = 1_000_000_000
 
-pub type Cost = Int where 1 <= it <= max_cost
+pub type Cost = Int where 0 <= it <= max_cost
 
 pub spec fn total_of(costs: [Cost], set: [Bool]) -> Int {
   range_list(0, costs.size).sum(node => if is_in(set, node) { costs[node] } else { 0 })
@@ -60,7 +60,7 @@ pub fn add_up(costs: [Cost], set: [Bool]) -> Int {
 }
 
 // Returns the cheapest part of `allowed` that still blocks every back door, and has the required
-// nodes. Of equally cheap sets, it's the one that's nearest the effect.
+// nodes. It's minimal, and of equally cheap minimal sets, it's the one that's nearest the effect.
 pub fn within(dag: Dag, scope: Scope, allowed: [Bool], costs: [Cost]) -> List<Bool> {
   proved require scope.is_for(dag),
     scope.has_within(allowed),
@@ -88,7 +88,8 @@ pub fn within(dag: Dag, scope: Scope, allowed: [Bool], costs: [Cost]) -> List<Bo
     narrowest_is_cheapest(layout, side, set, other)
   }
 
-  set
+  // A pipe of no width is cut even where no back door needs it, so the set can have spare members.
+  cuts.shrink(dag, scope, set)
 }
 
 // Returns each node paired with each node that it ties.

@@ -257,7 +257,7 @@ pub spec fn Problem.is_in_conditions(self, diagram: Diagram, question: Question)
 pub spec fn Diagram.accepts_costs(self, costs: [(Text, Int)]) -> Bool {
   every entry in costs {
     @has_variable(entry.0)
-      and 1 <= entry.1 <= 1_000_000_000
+      and 0 <= entry.1 <= 1_000_000_000
       and every other in costs { other.0 != entry.0 or other.1 == entry.1 }
   }
 }
@@ -267,7 +267,7 @@ pub spec fn Problem.is_in_costs(self, diagram: Diagram, costs: [(Text, Int)]) ->
   any entry in costs {
     match self {
       :unknown_variable(name) => entry.0 == name and not diagram.has_variable(name)
-      :cost_out_of_range(name) => entry.0 == name and not (1 <= entry.1 <= 1_000_000_000)
+      :cost_out_of_range(name) => entry.0 == name and not (0 <= entry.1 <= 1_000_000_000)
       :two_costs(name) => entry.0 == name
         and any other in costs { other.0 == name and other.1 != entry.1 }
       else => false

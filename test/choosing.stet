@@ -79,7 +79,18 @@ fn price_lists(edit rng: random.Rng) -> List<List<Int>> {
     } else {
       1_000_000_000
     }),
+    List.filled(variable_count, 0),
+    List.filled_by(variable_count, _ => rng.below(2)),
+    List.filled_by(variable_count, _ => if rng.below(10) == 0 { 0 } else { 1 << rng.below(30) }),
+    List.filled_by(variable_count, node => if node < 300 { rng.below(3) } else { 1_000_000_000 }),
   ]
+}
+
+fn has_spare_member(diagram: Diagram, members: [Text]) -> Bool {
+  members.any(dropped => {
+    kept = members.filter(name => name != dropped)
+    diagram.check_adjustment(name_of(cause), name_of(effect), kept) is :valid
+  })
 }
 
 fn try_shape(shape: Str, arrows: Arrows, edit rng: random.Rng) {
@@ -102,6 +113,7 @@ fn try_shape(shape: Str, arrows: Arrows, edit rng: random.Rng) {
 
     :found(members, total) = cheapest else fail Wrong { what: "{shape}: no cheapest set" }
     confirm("{shape}: a valid set", diagram.check_adjustment(x, y, members) is :valid)
+    confirm("{shape}: no spare member", not has_spare_member(diagram, members))
     by_name = Map.of_pairs(costs)
     confirm("{shape}: none cheaper", sets.all(set => set.sum(name => by_name[name]) >= total))
   }

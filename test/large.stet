@@ -50,6 +50,10 @@ fn many_common_causes() {
   costs = diagram.variables().map(name => (name, 1_000_000_000))
   cheapest = diagram.cheapest_adjustment("x", "y", costs: costs)
   confirm("the dearest members", cheapest == :found(members, count * 1_000_000_000))
+
+  on_file = diagram.variables().map(name => (name, 0))
+  free = diagram.cheapest_adjustment("x", "y", costs: on_file)
+  confirm("members that are on file", free == :found(members, 0))
 }
 
 fn every_arrow() {

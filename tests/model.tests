@@ -70,7 +70,11 @@ pub fn Model.working_sets(self, question: Question) -> List<List<Text>> {
 
 // Returns the sets that work, and that stop working if any of their members are dropped.
 pub fn Model.minimal_sets(self, question: Question) -> List<List<Text>> {
-  sets = @working_sets(question)
+  without_spares(@working_sets(question))
+}
+
+// Returns the sets that don't include any of the others.
+pub fn without_spares(sets: [List<Text>]) -> List<List<Text>> {
   sets.filter(set => not sets.any(other => other != set and includes(set, other)))
 }
 
