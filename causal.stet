@@ -10,7 +10,7 @@ part core/meaning, core/proofs/meaning, core/proofs/choosing
 
 import ./core/adjustment { Study }
 import ./core/alternatives { Alternatives, has_every_node }
-import ./core/cheapest { Cost, is_preferred, max_cost, max_nodes, total_of }
+import ./core/cheapest { Cost, max_cost, max_nodes, total_of }
 import ./core/dag { Dag }
 import ./core/gates { Gates, allows_open_back_doors }
 import ./core/listing { Listing, is_wanted }
@@ -565,15 +565,19 @@ pub fn Diagram.cheapest_adjustment(
   }
 
   claim if succeeds and result is :found(members, total) {
-    @works(question, members) and total == @total_cost(costs, members)
+    @is_minimal(question, members) and total == @total_cost(costs, members)
   }
 
-  // No set that works costs less, and the effect is independent of the rest of any that's as cheap.
+  // No set that works costs less, and the effect is independent of the rest of any alternative
+  // that's as cheap. If nothing costs 0, that goes for every set that works and is as cheap.
   claim if succeeds and result is :found(members, total) {
     every other: List<Text> {
       if @works(question, other) {
         total <= @total_cost(costs, other)
-          and if total == @total_cost(costs, other) { @is_nearer(question, members, other) }
+          and if total == @total_cost(costs, other)
+              and (@is_minimal(question, other) or every entry in costs { entry.1 != 0 }) {
+                @is_nearer(question, members, other)
+              }
       }
     }
   }
@@ -585,18 +589,22 @@ pub fn Diagram.cheapest_adjustment(
   match adjustment.find_cheapest(@dag, study, by_node) {
     :found(set) => {
       members = @names_in(set)
-      proof same_working(self, question, study, members, set)
+      proof same_minimal(self, question, study, members, set)
       proof same_total(self, costs, by_node, members, set, @names.size)
       prove every other: List<Text> {
         if @works(question, other) {
           total_of(by_node, set) <= @total_cost(costs, other)
-            and if total_of(by_node, set) == @total_cost(costs, other) {
-              @is_nearer(question, members, other)
-            }
+            and if total_of(by_node, set) == @total_cost(costs, other)
+                and (@is_minimal(question, other) or every entry in costs { entry.1 != 0 }) {
+                  @is_nearer(question, members, other)
+                }
         }
       } by {
         same_total(self, costs, by_node, other, @marked(other), @names.size)
-        if total_of(by_node, set) == @total_cost(costs, other) {
+        same_minimal(self, question, study, other, @marked(other))
+        if total_of(by_node, set) == @total_cost(costs, other)
+            and (@is_minimal(question, other) or every entry in costs { entry.1 != 0 }) {
+          prove adjustment.is_minimal(@dag, study, @marked(other))
           same_nearness(self, question, study, members, set, other, @marked(other))
         }
       }

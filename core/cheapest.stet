@@ -7,10 +7,10 @@
 
 part proofs/cheapest
 
-import ./cuts { Scope, blocking_separates, far_side_is_apart, separating_blocks }
+import ./cuts { Scope, blocking_separates, nearer_than_minimal, separating_blocks }
 import ./dag { Dag }
 import ./flows { Pipe, capacity_into, is_as_narrow, is_limited, unlimited }
-import ./rule { blocks_back_doors, is_in, is_shielded, is_subset }
+import ./rule { blocks_back_doors, is_in, is_nearer, is_subset }
 
 // No Map holds more names than this, so no total reaches `unlimited`.
 pub const max_nodes = 1 << 32
@@ -30,20 +30,12 @@ pub spec fn is_choice(dag: Dag, scope: Scope, allowed: [Bool], set: [Bool]) -> B
     and blocks_back_doors(dag, scope.cause, scope.effect, set)
 }
 
-// Whether `set` costs less than `other`, or else as much, and is nearer the effect.
-pub spec fn is_preferred(
-  dag: Dag,
-  cause: Int,
-  effect: Int,
-  costs: [Cost],
-  set: [Bool],
-  other: [Bool],
-) -> Bool {
+// Whether `set` costs no more than `other`, and is nearer the effect if `other` is minimal and
+// costs the same.
+pub spec fn beats(dag: Dag, scope: Scope, costs: [Cost], set: [Bool], other: [Bool]) -> Bool {
   total_of(costs, set) <= total_of(costs, other)
-    and if total_of(costs, set) == total_of(costs, other) {
-      every node in 0..other.size {
-        if other[node] and not is_in(set, node) { is_shielded(dag, cause, effect, set, node) }
-      }
+    and if total_of(costs, set) == total_of(costs, other) and scope.is_minimal(dag, other) {
+      is_nearer(dag, scope.cause, scope.effect, set, other)
     }
 }
 
@@ -66,30 +58,28 @@ pub fn within(dag: Dag, scope: Scope, allowed: [Bool], costs: [Cost]) -> List<Bo
     scope.has_within(allowed),
     is_choice(dag, scope, allowed, allowed)
   proved require costs.size == dag.size(), costs.size <= max_nodes
-  claim is_choice(dag, scope, allowed, result)
+  claim is_choice(dag, scope, allowed, result) and scope.is_minimal(dag, result)
   claim every other: List<Bool> {
-    if is_choice(dag, scope, allowed, other) {
-      is_preferred(dag, scope.cause, scope.effect, costs, result, other)
-    }
+    if is_choice(dag, scope, allowed, other) { beats(dag, scope, costs, result, other) }
   }
 
   size = dag.size()
   ties = ties_of(dag, scope)
   pipes = pipes_for(allowed, costs, ties)
   side = flows.narrowest_side(3 * size, pipes, scope.cause, scope.effect)
-  set = List.filled_by(size, node => not side[size + node] and side[2 * size + node])
+  cut = List.filled_by(size, node => not side[size + node] and side[2 * size + node])
   spec layout = Layout { dag, scope, allowed, costs, ties, pipes }
-  proof narrowest_is_cheapest(layout, side, set, allowed)
+  proof narrowest_is_choice(layout, side, cut)
+
+  // A pipe of no width can be cut where no back door needs it, so the cut may have spare members.
+  set = cuts.shrink(dag, scope, cut)
   prove every other: List<Bool> {
-    if is_choice(dag, scope, allowed, other) {
-      is_preferred(dag, scope.cause, scope.effect, costs, set, other)
-    }
+    if is_choice(dag, scope, allowed, other) { beats(dag, scope, costs, set, other) }
   } by {
-    narrowest_is_cheapest(layout, side, set, other)
+    narrowest_is_cheapest(layout, side, cut, set, other)
   }
 
-  // A pipe of no width is cut even where no back door needs it, so the set can have spare members.
-  cuts.shrink(dag, scope, set)
+  set
 }
 
 // Returns each node paired with each node that it ties.

@@ -11,8 +11,8 @@ part proofs/sides, proofs/nearness
 import ./dag { Dag, leads_on }
 import ./gates { Gates, allows_open_back_doors }
 import ./rule {
-  blocks_back_doors, has_no_spare_member, is_in, is_open, is_open_back_door, is_path, is_shielded,
-  is_subset,
+  blocks_back_doors, has_no_spare_member, is_in, is_nearer, is_open, is_open_back_door, is_path,
+  is_shielded, is_subset,
 }
 
 pub data Scope {

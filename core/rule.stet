@@ -105,3 +105,10 @@ pub spec fn is_shielded(dag: Dag, cause: Int, effect: Int, set: [Bool], node: In
       and is_open(dag, path, set.with_item_at(cause, true)))
   }
 }
+
+// Whether the effect is independent of the remaining members of `other`, given a set and the cause.
+pub spec fn is_nearer(dag: Dag, cause: Int, effect: Int, set: [Bool], other: [Bool]) -> Bool {
+  every node in 0..other.size {
+    if other[node] and not is_in(set, node) { is_shielded(dag, cause, effect, set, node) }
+  }
+}

@@ -83,7 +83,7 @@ proof fn capacity_is_total(layout: Layout, side: [Bool], set: [Bool], count: Int
   if count > 0 { capacity_is_total(layout, side, set, count - 1) }
 }
 
-// Over the first `count` nodes, a part of a set costs less than the set, unless it's all of it.
+// Over the first `count` nodes, a part of a set costs less than the set, unless the rest is free.
 pub proof fn part_costs_less(costs: [Cost], part: [Bool], set: [Bool], count: Int) {
   spec saved = range_list(0, count).sum(node => if is_in(set, node) { costs[node] } else { 0 })
     - range_list(0, count).sum(node => if is_in(part, node) { costs[node] } else { 0 })
@@ -93,7 +93,7 @@ pub proof fn part_costs_less(costs: [Cost], part: [Bool], set: [Bool], count: In
 
   claim saved >= 0
     and if saved == 0 {
-      every node in 0..count { part[node] == set[node] }
+      every node in 0..count { part[node] == set[node] or costs[node] == 0 }
     }
 
   if count > 0 { part_costs_less(costs, part, set, count - 1) }
@@ -116,9 +116,6 @@ spec fn Layout.side_for(self, set: [Bool], sides: [Bool]) -> [Bool] {
 spec fn Layout.has_cut(self, set: [Bool], side: [Bool]) -> Bool {
   is_limited(3 * @costs.size, @pipes, @scope.cause, @scope.effect, side)
     and capacity_into(@pipes, side) == total_of(@costs, set)
-    and every node in 0..@costs.size {
-      if is_in(set, node) { not side[@costs.size + node] }
-    }
 }
 
 proof fn set_gives_cut(layout: Layout, set: [Bool], sides: [Bool]) {
@@ -172,39 +169,68 @@ proof fn cut_gives_set(layout: Layout, side: [Bool], set: [Bool]) {
   capacity_is_total(layout, side, set, pipes.size)
 }
 
-proof fn narrowest_is_cheapest(layout: Layout, side: [Bool], set: [Bool], other: [Bool]) {
-  spec dag = layout.dag
-  spec scope = layout.scope
-  spec size = layout.costs.size
-
-  require layout.is_sound(), layout.is_read_from(side, set), side[scope.effect]
-  require every each: List<Bool> {
-    if is_limited(3 * size, layout.pipes, scope.cause, scope.effect, each) {
-      is_as_narrow(layout.pipes, scope.cause, side, each)
+// The side is the one that `narrowest_side` returns, and the cut is read from it.
+spec fn Layout.is_narrowest(self, side: [Bool], cut: [Bool]) -> Bool {
+  @is_read_from(side, cut) and is_in(side, @scope.effect) and every each: List<Bool> {
+    if is_limited(3 * @costs.size, @pipes, @scope.cause, @scope.effect, each) {
+      is_as_narrow(@pipes, @scope.cause, side, each)
     }
   }
+}
 
-  require is_choice(dag, scope, layout.allowed, other)
+proof fn narrowest_is_choice(layout: Layout, side: [Bool], cut: [Bool]) {
+  spec dag = layout.dag
+  spec scope = layout.scope
+  spec allowed = layout.allowed
 
-  claim is_choice(dag, scope, layout.allowed, set)
-  claim is_preferred(dag, scope.cause, scope.effect, layout.costs, set, other)
+  require layout.is_sound(), layout.is_narrowest(side, cut), is_choice(dag, scope, allowed, allowed)
 
+  claim is_choice(dag, scope, allowed, cut)
+
+  blocking_separates(dag, scope, allowed)
+  prove every sides: List<Bool> {
+    if scope.separates(dag, allowed, sides) { is_choice(dag, scope, allowed, cut) }
+  } by {
+    set_gives_cut(layout, allowed, sides)
+    cut_gives_set(layout, side, cut)
+    separating_blocks(dag, scope, cut, side[..layout.costs.size])
+  }
+}
+
+// This holds of any part of the narrowest cut that still blocks every back door.
+proof fn narrowest_is_cheapest(
+  layout: Layout,
+  side: [Bool],
+  cut: [Bool],
+  set: [Bool],
+  other: [Bool],
+) {
+  spec dag = layout.dag
+  spec scope = layout.scope
+  spec costs = layout.costs
+
+  require layout.is_sound(), layout.is_narrowest(side, cut), is_subset(set, cut)
+  require is_choice(dag, scope, layout.allowed, set), is_choice(dag, scope, layout.allowed, other)
+
+  claim beats(dag, scope, costs, set, other)
+
+  part_costs_less(costs, set, cut, costs.size)
   blocking_separates(dag, scope, other)
   prove every sides: List<Bool> {
-    if scope.separates(dag, other, sides) {
-      is_choice(dag, scope, layout.allowed, set)
-        and is_preferred(dag, scope.cause, scope.effect, layout.costs, set, other)
-    }
+    if scope.separates(dag, other, sides) { beats(dag, scope, costs, set, other) }
   } by {
     set_gives_cut(layout, other, sides)
-    cut_gives_set(layout, side, set)
-    separating_blocks(dag, scope, set, side[..size])
-    if total_of(layout.costs, set) == total_of(layout.costs, other) {
-      prove every node in 0..size {
-        if other[node] and not set[node] { is_shielded(dag, scope.cause, scope.effect, set, node) }
+    cut_gives_set(layout, side, cut)
+    if total_of(costs, set) == total_of(costs, other) and scope.is_minimal(dag, other) {
+      // The narrowest side is inside the other's, and has the end of each member's pipe.
+      prove is_subset(side, layout.side_for(other, sides))
+      prove every node in 0..costs.size {
+        if set[node] and not other[node] { sides[node] == sides[scope.effect] }
       } by {
-        far_side_is_apart(dag, scope, set, side[..size], node)
+        prove layout.side_for(other, sides)[2 * costs.size + node]
       }
+
+      nearer_than_minimal(dag, scope, set, other, sides)
     }
   }
 }

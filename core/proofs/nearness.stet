@@ -102,6 +102,45 @@ pub proof fn nearest_has(
   }
 }
 
+// A set is nearer the effect than a minimal one, if its other members are on the effect's side of
+// that one. If a member of the minimal set were on the effect's side too, it could be dropped.
+pub proof fn nearer_than_minimal(
+  dag: Dag,
+  scope: Scope,
+  nearest: [Bool],
+  set: [Bool],
+  side: [Bool],
+) {
+  spec effect = scope.effect
+
+  require scope.is_for(dag), scope.has_within(nearest), scope.has_within(set)
+  require blocks_back_doors(dag, scope.cause, effect, nearest)
+  require scope.is_minimal(dag, set), scope.separates(dag, set, side)
+  require every node in 0..dag.size() {
+    if nearest[node] and not set[node] { side[node] == side[effect] }
+  }
+
+  claim is_nearer(dag, scope.cause, effect, nearest, set)
+
+  blocking_separates(dag, scope, nearest)
+  prove every near_side: List<Bool> {
+    every node in 0..dag.size() {
+      if scope.separates(dag, nearest, near_side) and set[node] and not nearest[node] {
+        is_shielded(dag, scope.cause, effect, nearest, node)
+      }
+    }
+  } by {
+    if near_side[node] == near_side[effect] {
+      joined = range_list(0, dag.size())
+        .map(other => side[other] == side[effect] or near_side[other] == near_side[effect])
+      separating_blocks(dag, scope, set.with_item_at(node, false), joined)
+      prove not scope.is_minimal(dag, set)
+    } else {
+      far_side_is_apart(dag, scope, nearest, near_side, node)
+    }
+  }
+}
+
 // A member that isn't relevant could be dropped.
 pub proof fn minimal_is_relevant(dag: Dag, scope: Scope, set: [Bool]) {
   require scope.is_for(dag), scope.is_minimal(dag, set)
