@@ -127,7 +127,6 @@ proof fn set_gives_cut(layout: Layout, set: [Bool], sides: [Bool]) {
 
   Layout { costs, ties, pipes, .. } = layout
   side = layout.side_for(set, sides)
-  prove every at in 0..pipes.size { pipes[at].enters(side) == is_in(set, at) }
 
   capacity_is_total(layout, side, set, pipes.size)
 }
@@ -222,14 +221,8 @@ proof fn narrowest_is_cheapest(
     set_gives_cut(layout, other, sides)
     cut_gives_set(layout, side, cut)
     if total_of(costs, set) == total_of(costs, other) and scope.is_minimal(dag, other) {
-      // The narrowest side is inside the other's, and has the end of each member's pipe.
+      // The narrowest side has the end of each member's pipe, so the other's side does too.
       prove is_subset(side, layout.side_for(other, sides))
-      prove every node in 0..costs.size {
-        if set[node] and not other[node] { sides[node] == sides[scope.effect] }
-      } by {
-        prove layout.side_for(other, sides)[2 * costs.size + node]
-      }
-
       nearer_than_minimal(dag, scope, set, other, sides)
     }
   }
