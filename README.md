@@ -87,9 +87,14 @@ fn main() {
 There can be exponentially many alternatives, so they're found one at a time. If nothing needs
 adjusting there's one, the empty set, and if no set works there are none.
 
-A cost is from 1 to 1,000,000,000, and a variable without one costs 1, so with no costs you get a
-smallest set. Any of the diagram's variables can have a cost, so one price list serves every question.
-The total counts the required members. Of equally cheap sets you get the one nearest the effect.
+A cost is a whole number from 0 to 1,000,000,000. Enter 0 for a variable that's already on file. One
+without a cost costs 1, so with no costs you get a smallest set. Any of the diagram's variables can
+have a cost, so one price list serves every question, but costing 0 doesn't make one usable if it's
+unmeasured, ruled out or affected by the cause. The total counts the required members.
+
+The cheapest set is always one of the alternatives, so a variable that isn't needed is left out even if
+it costs 0. Require it if you want it anyway. Of equally cheap alternatives you get the one nearest the
+effect.
 
 With 1,000 variables and 3,000 arrows, the slowest diagrams that we tried took 0.04 s for the cheapest
 set and 0.13 s for ten alternatives. Either can take quadratic time on far larger ones. Finding that a
@@ -152,9 +157,10 @@ for every diagram.
   out. If any of its members are dropped, required ones aside, one of those paths is open.
 - `minimal_adjustments` lists every minimal set, once each, and nothing else. Its `first_items` only
   returns fewer than you asked for if those are all that are left.
-- The cheapest set works, its total is the sum of its members' costs, and no set that works costs
-  less. Given it and the cause, the effect is independent of the remaining members of each set that
-  works and costs the same.
+- The cheapest set works and is minimal, its total is the sum of its members' costs, and no set that
+  works costs less. Given it and the cause, the effect is independent of the remaining members of each
+  minimal set that costs the same. If no cost is 0, that goes for each set that works and costs the
+  same.
 - `:impossible` is only returned if no set works. Its set has all that's required and nothing that's
   ruled out, and its path enters the cause from behind and is open under that set. The set's other
   members are exactly the measured ancestors of the cause, the effect or a required variable, apart
@@ -181,8 +187,9 @@ own loops over `next`. They assume the claims of Stet's libraries.
 - That the alternatives' order doesn't depend on the order of the arrows or names that you gave.
 - How paths and problems print. Paths and loops with odd names are printed and read back.
 - That calls are quick. test/choosing.stet times the cheapest set and ten alternatives with 1,000
-  variables and 3,000 arrows, in several shapes and with several price lists. test/large.stet has
-  diagrams of up to 400,000 variables, but none of the slow cases that are described above.
+  variables and 3,000 arrows, in several shapes and with several price lists, with and without costs
+  of 0. test/large.stet has diagrams of up to 400,000 variables, but none of the slow cases that are
+  described above.
 
 The tests also compare answers with a model that lists and judges every path and every set. They try
 every way to draw arrows among five variables, and random diagrams of up to ten.
