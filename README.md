@@ -122,8 +122,15 @@ Two slips can hide a common cause, and neither is refused:
 
 ## What's proved
 The claims are on the calls in causal.stet, in terms of the names that you gave. core/meaning.stet
-defines a path, when one is open, a valid adjustment, and when a set works or is minimal. They hold
-for every diagram.
+defines a path, when one is open, a valid adjustment, and when a set works or is minimal. The claims
+hold for every diagram, and assume those of Stet's libraries.
+
+Reading a text is only tested. If a text isn't read as you meant it, the answers are about a different
+diagram, so look over `variables()`, `arrows()` and `unmeasured()`.
+
+For a listing of paths or sets, the proofs cover `next` and `first_items`, which only returns fewer
+than you asked for if those are all that are left. The other ways to go through one, such as
+`.list()`, are Stet's own loops over `next`.
 
 **The diagram**
 - It has exactly the variables, arrows and unmeasured variables that `Diagram.new` was given, and
@@ -140,31 +147,30 @@ for every diagram.
 **Independence**
 - A verdict of possible dependence comes with a path between the two sides that's open under the
   given set. After a verdict of independence, no such path exists.
-- `independent_of` returns exactly the variables that aren't given and that no open path reaches.
+- `independent_of` returns exactly the other variables that aren't given and that no open path reaches.
 
 **Listings**
 - `open_paths` lists every open path between its two variables, once each, and nothing else.
 - `open_back_doors` does the same for the open paths that enter the cause from behind. So if it's
   empty, the given set blocks them all. That isn't yet a valid adjustment, since the set may have
   something that the cause affects: `check_adjustment` decides that.
-- `first_items` only returns fewer than you asked for if those are all that are left.
 
 **Adjustment**
-- A proposed set is accepted exactly when it blocks every path that enters the cause from behind, and
-  has nothing that's unmeasured or that the cause affects. The reason for a refusal is true, and is
-  the first kind that applies.
-- A suggested set works: it would be accepted, has all that's required and has nothing that's ruled
-  out. If any of its members are dropped, required ones aside, one of those paths is open.
-- `minimal_adjustments` lists every minimal set, once each, and nothing else. Its `first_items` only
-  returns fewer than you asked for if those are all that are left.
+- A proposed set is `:valid` exactly when it blocks every path that enters the cause from behind, and
+  has nothing that's unmeasured or that the cause affects. Otherwise you get a true reason: an affected
+  member if there is one, or else an open path, or else an unmeasured member.
+- A suggested set works: it's valid, has all that's required and has nothing that's ruled out. It's
+  minimal too: if any of its members are dropped, required ones aside, one of those paths is open.
+- `minimal_adjustments` lists every minimal set, once each, and nothing else.
 - The cheapest set works and is minimal, its total is the sum of its members' costs, and no set that
-  works costs less. Given it and the cause, the effect is independent of the remaining members of each
-  minimal set that costs the same. If no cost is 0, that goes for each set that works and costs the
-  same.
-- `:impossible` is only returned if no set works. Its set has all that's required and nothing that's
-  ruled out, and its path enters the cause from behind and is open under that set. The set's other
-  members are exactly the measured ancestors of the cause, the effect or a required variable, apart
-  from the cause, the effect, what the cause affects and what's ruled out.
+  works costs less.
+- Of equally cheap alternatives, you get the one nearest the effect. That is, once your set and the
+  cause are held fixed, the effect is independent of anything else in those alternatives.
+- `:impossible` is only returned if no set works. It comes with a set, and a path that enters the cause
+  from behind and is open under that set.
+- That set is exactly the required variables, and each ancestor of those, the cause or the effect that
+  could be a member. A variable can't be one if it's the cause, the effect, affected by the cause,
+  unmeasured or ruled out.
 
 **Panics and endless loops**
 - Each of the package's calls ends without a panic, if memory doesn't run out. Your own code can
@@ -173,14 +179,11 @@ for every diagram.
 - To rely on this in your own proofs, write `claim never panics` on the function that makes the
   calls. A `must not panic` line in your file is rejected.
 
-The proofs stop at the diagram: none says that a text was read as you meant it. For a listing they
-cover `next` and `first_items`, and the other ways to go through one, such as `.list()`, are Stet's
-own loops over `next`. They assume the claims of Stet's libraries.
-
 ## What's only tested
 - That reading a text keeps every variable, arrow, direction and unmeasured name, and which texts
   are refused. Random diagrams are written out with odd names, chains, comments and spacing, and
-  read back. Every character is tried in an unquoted name and in a comment.
+  read back. Every character is tried in a comment, and in an unquoted name that doesn't end its line.
+  One that does can lose a final `#` without a refusal, so write `x <- "Site#"` (see REVIEWS.md).
 - That a path is a shortest one, and that a listing comes shortest first.
 - That lists of names or arrows are sorted and have no repeats.
 - Which minimal set is suggested.
