@@ -1,0 +1,57 @@
+// Slips in a text that would change the answer if they were let through, and the texts that were
+// meant.
+
+import causal { Diagram }
+
+// Returns the suggestion for the effect of x on y, or the line and column of a refusal.
+fn outcome(text: Str) -> Text {
+  diagram = Diagram.parse(text) catch :syntax(error) {
+    return "refused at {error.line}:{error.column}"
+  }
+
+  match diagram.find_adjustment("x", "y") {
+    :minimal(names) => "adjust for [{names.join(", ")}]"
+    :impossible(obstacle) => "impossible: {obstacle.path} given [{obstacle.given.join(", ")}]"
+  }
+}
+
+test "a name doesn't lose its final #" {
+  rest = each("", "  ", " # note")
+  expect outcome("x <- Site#{rest}\n\"Site#\" -> y\nx -> y") == "refused at 1:10"
+  expect outcome("x <- \"Site#\"{rest}\n\"Site#\" -> y\nx -> y") == "adjust for [Site#]"
+}
+
+test "a # after a name doesn't start a comment" {
+  expect outcome("a -> b#") == "refused at 1:7"
+  expect outcome("a -> b# note") == "refused at 1:7"
+  expect outcome("x <- Visit# 1 -> y") == "refused at 1:11"
+  expect outcome("x <- Order# of visits -> y") == "refused at 1:11"
+}
+
+test "a final # doesn't get the wrong variable marked as unmeasured" {
+  arrows = `x <- Bed -> z; x <- "Bed#" -> y; x -> y`
+  expect outcome("{arrows}; unmeasured: Bed#") == "refused at 1:57"
+  expect outcome("{arrows}; unmeasured: \"Bed#\"") == `impossible: x <- "Bed#" -> y given [Bed]`
+}
+
+test "a # before a name doesn't start a comment" {
+  expect outcome("#children -> x\n#children -> y\nx -> y") == "refused at 1:1"
+  expect outcome("\"#children\" -> x\n\"#children\" -> y\nx -> y") == "adjust for [#children]"
+  expect outcome("x <- Visit #1 -> y") == "refused at 1:12"
+  expect outcome(`a -> "b"#1 -> c`) == "refused at 1:9"
+}
+
+test "any other # starts a comment" {
+  diagram = Diagram.parse("""
+    ## Causes
+    #-----
+    #
+    # of visits -> a
+    a -> "b"# see Visit#1
+    b -> c # unmeasured
+    """)
+
+  expect diagram.variables() == ["a", "b", "c"]
+  expect diagram.arrows() == [("a", "b"), ("b", "c")]
+  expect diagram.unmeasured().is_empty()
+}
