@@ -62,6 +62,42 @@ test "a name that's missing its quotes is read whole or refused" {
   })
 }
 
+test "a name that's missing its quotes is read whole or refused, at either end of a line" {
+  set_time_limit(120s)
+  each_char(except: " \t\r\n;", c => {
+    (first, last) = ("{c}a", "a{c}")
+    expect_read_or_refused("x\n{first}", Drawing { variables: ["x", first] })
+    expect_read_or_refused("x <- {last}", Drawing { arrows: [(last, "x")], variables: ["x"] })
+    expect_read_or_refused("unmeasured: {last}\n", Drawing { unmeasured: [last] })
+  })
+}
+
+fn can_be_in_a_name(c: Char) -> Bool {
+  drawing = parse("a{c}b") catch _ { return false }
+  drawing.variables == ["a{c}b"]
+}
+
+test "a # is refused just if a character beside it could be in an unquoted name" {
+  set_time_limit(120s)
+  each_char(except: other_line_breaks, c => {
+    if can_be_in_a_name(c) {
+      expect refusal("{c}# note").starts_with("1:2 ")
+      expect refusal("x #{c}").starts_with("1:3 ")
+    } else {
+      expect parse("x #{c}") == Drawing { variables: ["x"] }
+    }
+  })
+}
+
+test "a # that touches a name is refused where it stands, in any part of a statement" {
+  name = each("#a", "a#", "a#b", "a #1", "a# b", "a##", "é#", "#.", "unmeasured#")
+  before = each("", "x; ", "x <- ", `"#"->`, "unmeasured:", "unmeasured: u, ", "unmeasured: u; ")
+  after = each("", " ", "\n", "; x", " -> y", ", v", ": v", " # note")
+  column = before.size + name.cut('#').0.char_count() + 1
+  expect refusal("# Visit#1\n{before}{name}{after}")
+    == "2:{column} expected spaces around a comment's #, or quotes around a name that has a #"
+}
+
 // Unicode requires a new line after each of these too.
 const other_line_breaks = "\u{b}\u{c}\u{85}\u{2028}\u{2029}"
 
