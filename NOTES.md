@@ -19,6 +19,7 @@ None.
 11. Every set that I'm offered has all that I required, and nothing that I ruled out.
 12. The alternatives are exactly the minimal sets, each once.
 13. No set that works costs less than the one that I'm told is cheapest.
+14. A `#` that touches an unquoted name never shortens that name or hides my arrows. The text is refused.
 
 ## Other rules
 - Names are compared exactly, so `age` and `Age` are two variables, and so are two encodings of `ö`.
@@ -32,8 +33,6 @@ None.
 - A line ends with LF, CR or CR LF. Unicode's other line breaks, such as U+2028, are refused outside
   quotes, even in a comment.
 - A quoted name can't be empty, or hold a double quote, LF or CR. `Diagram.new` takes any name.
-- A `#` that touches an unquoted name is refused if it could be a part of that name, as in `Visit#1`
-  or `Visit# -> y`. After a space it always starts a comment, even in `Visit #1`.
 - A path or a loop prints as it would be written in a diagram, with quotes around a name that needs
   them. A double quote inside a name is printed twice.
 - If either side of a question is empty, the verdict is independent.

@@ -114,11 +114,15 @@ unmeasured variables. A name has letters or digits in any script, `_` and `.`. P
 double quotes. For a hidden common cause, give it a name and list it as unmeasured. Each new spelling
 of a name is a new variable, so look over `variables()` for mistakes.
 
-Two slips can hide a common cause, and neither is refused:
+These slips would change the answer, so they're refused, with the line, the column and what to write:
+- **A `#` that touches a name.** Outside quotes and comments, a `#` is refused if the character directly
+  before or after it is one that an unquoted name can have. Any other `#` starts a comment. So write
+  `"Site#"`, `"#children"` and `"Visit #1"` in quotes, and `b # note` with both of its spaces.
+
+Not every slip can be caught. Each of these is accepted, and can hide a common cause:
 - Names are compared exactly, so two encodings of a name are two variables, even if they look the same.
   For example, `ö` can be one character, or an `o` and a combining mark.
-- `Visit #1` without quotes is the variable `Visit` and then a comment, which hides the rest of the
-  line. Write `"Visit #1"`.
+- `# of visits -> x` is a comment, and so is the end of `x <- Visit # 1 -> y`. Put such a name in quotes.
 
 ## What's proved
 The claims are on the calls in causal.stet, in terms of the names that you gave. core/meaning.stet
@@ -182,8 +186,8 @@ than you asked for if those are all that are left. The other ways to go through 
 ## What's only tested
 - That reading a text keeps every variable, arrow, direction and unmeasured name, and which texts
   are refused. Random diagrams are written out with odd names, chains, comments and spacing, and
-  read back. Every character is tried in a comment, and in an unquoted name that doesn't end its line.
-  One that does can lose a final `#` without a refusal, so write `x <- "Site#"` (see REVIEWS.md).
+  read back. Every character is tried in a comment, beside a `#`, and at the start, middle and end of
+  an unquoted name.
 - That a path is a shortest one, and that a listing comes shortest first.
 - That lists of names or arrows are sorted and have no repeats.
 - Which minimal set is suggested.

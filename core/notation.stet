@@ -56,7 +56,7 @@ fn read_statement(edit scanner: Scanner, edit drawing: Drawing) fails ParseError
   }
 
   drawing.variables.push(name)
-  scanner.skip_while(blank)
+  skip_blanks(edit scanner)
   while not is_at_statement_end(scanner) {
     // Other tools write a hidden common cause this way.
     if scanner.rest.starts_with("<->") {
@@ -71,7 +71,7 @@ fn read_statement(edit scanner: Scanner, edit drawing: Drawing) fails ParseError
     next = read_name(edit scanner)
     drawing.arrows.push(if is_forward { (name, next) } else { (next, name) })
     name = next
-    scanner.skip_while(blank)
+    skip_blanks(edit scanner)
   }
 }
 
@@ -96,20 +96,7 @@ fn read_name(edit scanner: Scanner) -> Text fails ParseError {
 
   if name.is_empty() { fail scanner.error("expected a variable's name") }
   if is_quoted and not scanner.eat("\"") { fail scanner.error("expected a closing quote") }
-
-  // To read this as a comment would lose the rest of the line without a word.
-  if not is_quoted and scanner.rest.strip_prefix("#") is some(rest) and could_follow_name(rest) {
-    fail scanner.error("expected a space before a comment, or quotes around a name that has a #")
-  }
-
   name
-}
-
-// Whether the text after a `#` reads as more of a statement, as in `Visit#1` or `Visit# -> y`.
-fn could_follow_name(rest: Str) -> Bool {
-  next = rest.get(0) else return false
-  if not blank.has(next) { return next != '\n' }
-  ["->", "<-", ",", ";"].any(token => rest.trim_start_chars(blank).starts_with(token))
 }
 
 // Returns a name as a diagram's text would have it. No text can hold a name that has a quote, so
@@ -127,11 +114,25 @@ fn is_name_char(c: Char) -> Bool {
 }
 
 // Skips any blanks, and then `token` if it comes next. It never goes on to another line.
-fn eat(edit scanner: Scanner, token: Str) -> Bool {
-  claim scanner.remaining() <= old scanner.remaining() - if result { token.size } else { 0 }
+fn eat(edit scanner: Scanner, token: Str) -> Bool fails ParseError {
+  claim scanner.remaining() <= old scanner.remaining()
+  claim if succeeds and result { scanner.remaining() <= old scanner.remaining() - token.size }
+
+  skip_blanks(edit scanner)
+  scanner.eat(token)
+}
+
+// Moves to the next token, and fails if that's a `#` that touches a name. To read it as a comment
+// would lose a part of the name, and the rest of the line, without a word.
+fn skip_blanks(edit scanner: Scanner) fails ParseError {
+  claim scanner.remaining() <= old scanner.remaining()
 
   scanner.skip_while(blank)
-  scanner.eat(token)
+  var after = scanner.rest.strip_prefix("#") else return
+  var before = scanner.text_since(0)
+  if [before.next_back(), after.next_char()].any(side => side is some(c) and is_name_char(c)) {
+    fail scanner.error("expected spaces around a comment's #, or quotes around a name that has a #")
+  }
 }
 
 fn is_at_statement_end(scanner: Scanner) -> Bool {

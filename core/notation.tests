@@ -15,8 +15,8 @@ test "statements end at a line break, a semicolon or a comment" {
   expect drawing.unmeasured == ["a", "c"]
 }
 
-test "a comment can touch a name, if it couldn't be a part of it" {
-  text = each("a -> b#", "a -> b#\n", "a -> b# note", "a -> b #1 -> c", `a -> "b"#1 -> c`)
+test "a comment can touch a quote or a symbol" {
+  text = each("a -> b #", "a -> b;#\n", `a -> "b"# note`, "a -> b ##1 -> c", `a -> "b"#-> c`)
   expect parse(text).arrows == [("a", "b")]
 }
 
@@ -124,7 +124,7 @@ test "a refusal says where and why" {
   expect refusal("a <-> b")
     == "1:3 in place of a <-> b, write a <- u -> b, and list u as unmeasured"
   expect refusal("Visit#1 -> y")
-    == "1:6 expected a space before a comment, or quotes around a name that has a #"
+    == "1:6 expected spaces around a comment's #, or quotes around a name that has a #"
   expect refusal("# note\u{2028}a") == "1:7 expected an ordinary line break"
   expect refusal("heart disease")
     == "1:7 expected -> or <-, or quotes around a name that has spaces or symbols"

@@ -20,9 +20,9 @@ const endings: List<Text> = [
   "\r",
   "\r\n",
   "\n\n",
-  "#\n",
-  "# age -> _; unmeasured: age\n",
-  "# \"open\r\n",
+  " #\n",
+  ";# age -> _; unmeasured: age\n",
+  "\t# \"open\r\n",
 ]
 
 type Writer { rng: random.Rng, text: Text = "" }
