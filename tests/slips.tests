@@ -55,3 +55,19 @@ test "any other # starts a comment" {
   expect diagram.arrows() == [("a", "b"), ("b", "c")]
   expect diagram.unmeasured().is_empty()
 }
+
+test "half of an unmeasured list doesn't stay measured" {
+  arrows = "x <- u -> a -> y; x <- v -> y"
+  expect outcome("{arrows}; unmeasured: u; v") == "refused at 1:47"
+  expect outcome("{arrows}\nunmeasured: u\nv") == "refused at 3:1"
+  expect outcome("{arrows}\nunmeasured: u # hidden\n# also\n\"v\"") == "refused at 4:1"
+
+  list = each("unmeasured: u, v", "unmeasured: u; unmeasured: v")
+  expect outcome("{arrows}; {list}") == "impossible: x <- v -> y given [a]"
+}
+
+test "a variable can be by itself anywhere else" {
+  text = "w; unmeasured: u; x <- u -> a -> y; v"
+  expect Diagram.parse(text).unmeasured() == ["u"]
+  expect outcome(text) == "adjust for [a]"
+}
