@@ -145,6 +145,41 @@ test "a refusal counts lines and characters, however the lines end" (lines: List
   expect refusal(text) == "{lines.size + 1}:6 expected a variable's name"
 }
 
+table Statement | text: Str               | is_lone: Bool | is_list: Bool {
+  lone          | "v"                     | true          | false
+  quoted        | `"v w"`                 | true          | false
+  chain         | "v <- u"                | false         | false
+  short_list    | "unmeasured: u"         | false         | true
+  long_list     | `unmeasured : u, "v w"` | false         | true
+}
+
+table Gap     | text: Str {
+  semicolon   | ";"
+  line        | "\n"
+  spaced      | " ;\t; "
+  blank_lines | "\r\r\n  \n"
+  comments    | " # u -> v\n# unmeasured: v\n"
+}
+
+test "a variable by itself is refused just if it could be more of a list" (
+  parts: List<(Statement, Gap)>,
+  has_last_gap: Bool,
+) {
+  var text = "", first_slip: scan.Position? = none
+  for at, (statement, gap) in parts {
+    if statement.is_lone and at > 0 and parts[at - 1].0.is_list and first_slip is none {
+      lines = text.replace("\r\n", "\n").replace("\r", "\n")
+      first_slip = scan.position(lines, lines.size)
+    }
+
+    text.add(statement.text)
+    if has_last_gap or at < parts.size - 1 { text.add(gap.text) }
+  }
+
+  advice = "write unmeasured: before this variable, or if it's measured, move it to the top"
+  expect refusal(text) == (first_slip.map(at => "{at.line}:{at.column} {advice}") else "accepted")
+}
+
 table Piece | text: Str {
   name      | "é"
   keyword   | "unmeasured:"
