@@ -118,6 +118,9 @@ These slips would change the answer, so they're refused, with the line, the colu
 - **A `#` that touches a name.** Outside quotes and comments, a `#` is refused if the character directly
   before or after it is one that an unquoted name can have. Any other `#` starts a comment. So write
   `"Site#"`, `"#children"` and `"Visit #1"` in quotes, and `b # note` with both of its spaces.
+- **A variable by itself straight after a list of unmeasured ones,** whatever semicolons, line breaks or
+  comments come between. For `unmeasured: u; v`, write `unmeasured: u, v`, or begin a second list. If v is
+  measured, move it to the top. A variable can be by itself anywhere else.
 
 Not every slip can be caught. Each of these is accepted, and can hide a common cause:
 - Names are compared exactly, so two encodings of a name are two variables, even if they look the same.

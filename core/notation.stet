@@ -22,7 +22,7 @@ const byte_order_mark = "\u{feff}"
 pub fn parse(text: Str) -> Drawing fails ParseError {
   // A scanner only counts LF when it says which line an error is on.
   lines = text.trim_prefix(byte_order_mark).replace("\r\n", "\n").replace("\r", "\n")
-  var drawing = Drawing {}, scanner = scan.new(lines)
+  var drawing = Drawing {}, scanner = scan.new(lines), follows_list = false
   while not scanner.is_at_end() {
     decreases scanner.remaining()
 
@@ -30,8 +30,12 @@ pub fn parse(text: Str) -> Drawing fails ParseError {
       skip_comment(edit scanner)
     } else if is_at_statement_end(scanner) {
       _ = scanner.next()
+    } else if eat_list_start(edit scanner) {
+      read_unmeasured(edit scanner, edit drawing)
+      follows_list = true
     } else {
-      read_statement(edit scanner, edit drawing)
+      read_chain(edit scanner, edit drawing, follows_list)
+      follows_list = false
     }
   }
 
@@ -47,16 +51,21 @@ fn skip_comment(edit scanner: Scanner) fails ParseError {
   if not is_at_statement_end(scanner) { fail scanner.error("expected an ordinary line break") }
 }
 
-fn read_statement(edit scanner: Scanner, edit drawing: Drawing) fails ParseError {
+// Reads a chain of arrows, or a variable by itself.
+fn read_chain(edit scanner: Scanner, edit drawing: Drawing, follows_list: Bool) fails ParseError {
   claim if succeeds { scanner.remaining() < old scanner.remaining() }
 
+  start = scanner.offset()
   var name = read_name(edit scanner)
-  if name == "unmeasured" and eat(edit scanner, ":") {
-    return read_unmeasured(edit scanner, edit drawing)
-  }
-
   drawing.variables.push(name)
   skip_blanks(edit scanner)
+
+  // If this was meant as more of the list, it would stay measured.
+  if follows_list and is_at_statement_end(scanner) {
+    advice = "write unmeasured: before this variable, or if it's measured, move it to the top"
+    fail scanner.error_at(start, advice)
+  }
+
   while not is_at_statement_end(scanner) {
     // Other tools write a hidden common cause this way.
     if scanner.rest.starts_with("<->") {
@@ -75,8 +84,18 @@ fn read_statement(edit scanner: Scanner, edit drawing: Drawing) fails ParseError
   }
 }
 
-fn read_unmeasured(edit scanner: Scanner, edit drawing: Drawing) fails ParseError {
+// Consumes `unmeasured:` if it comes next.
+fn eat_list_start(edit scanner: Scanner) -> Bool fails ParseError {
   claim scanner.remaining() <= old scanner.remaining()
+
+  var ahead = scanner
+  if read_name(edit ahead) != "unmeasured" or not eat(edit ahead, ":") { return false }
+  scanner = ahead
+  true
+}
+
+fn read_unmeasured(edit scanner: Scanner, edit drawing: Drawing) fails ParseError {
+  claim if succeeds { scanner.remaining() < old scanner.remaining() }
 
   drawing.unmeasured.push(read_name(edit scanner))
   while eat(edit scanner, ",") { drawing.unmeasured.push(read_name(edit scanner)) }

@@ -63,16 +63,27 @@ fn Writer.add_unmeasured(edit self, names: [Text]) {
 // Adds statements at random, until all of the model has been written.
 fn Writer.add_model(edit self, model: Model) {
   var arrows = Set.of(model.arrows), names = Set.of(model.names), hidden = model.unmeasured
+  var follows_list = false
   while arrows.size + names.size + hidden.size > 0 {
     @add(@pick(endings))
     if hidden.size > 0 and @rng.below(4) == 0 {
       @add_unmeasured(hidden.split_off(@rng.below(hidden.size)))
+      follows_list = true
       continue
     }
 
-    start = @pick(model.names)
+    (start, size_before) = (@pick(model.names), @text.size)
+    written = @add_chain(model, start)
+
+    // A variable can't be by itself straight after a list, so it goes at the top instead.
+    if written.is_empty() and follows_list {
+      @text = "{@text[size_before..]}\n{@text[..size_before]}"
+    } else {
+      follows_list = false
+    }
+
     _ = names.swap_remove(start)
-    for (cause, effect) in @add_chain(model, start) {
+    for (cause, effect) in written {
       _ = arrows.swap_remove((cause, effect))
       names.retain(name => name != cause and name != effect)
     }
