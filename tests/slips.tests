@@ -71,3 +71,21 @@ test "a variable can be by itself anywhere else" {
   expect Diagram.parse(text).unmeasured() == ["u"]
   expect outcome(text) == "adjust for [a]"
 }
+
+test "a heading doesn't become a variable" {
+  heading = each("unmeasured\nu", "unmeasured -> u", `"unmeasured": u`)
+  expect outcome("x <- u -> y; x -> y\n{heading}") == "refused at 2:1"
+  expect outcome("x <- unmeasured -> y") == "refused at 1:6"
+}
+
+test "in quotes, unmeasured is an ordinary name" {
+  expect outcome(`x <- "unmeasured" -> y; unmeasured: "unmeasured"`)
+    == `impossible: x <- "unmeasured" -> y given []`
+  expect Diagram.parse(`"unmeasured" -> "unmeasured"`) fails problem
+    and "{problem}" == `the arrows form a loop: "unmeasured" -> "unmeasured"`
+}
+
+test "a name can end with a period, or be much like unmeasured" {
+  expect outcome("x <- Weight..kg. -> y; x <- Unmeasured -> y; x <- unmeasured_2 -> y")
+    == "adjust for [Unmeasured, Weight..kg., unmeasured_2]"
+}
