@@ -180,6 +180,54 @@ test "a variable by itself is refused just if it could be more of a list" (
   expect refusal(text) == (first_slip.map(at => "{at.line}:{at.column} {advice}") else "accepted")
 }
 
+// Each place where a name can stand, which is marked with a %.
+const places: List<Text> = [
+  "%",
+  "%\nu",
+  "% # note",
+  "%; u",
+  "% -> y",
+  "%<-y",
+  "x; %",
+  "x -> %",
+  "x <- % -> y",
+  "unmeasured:%",
+  "unmeasured: u, %",
+  "unmeasured: %, u",
+  "unmeasured: u; % -> y",
+]
+
+// Returns what a place's text says if its name is an ordinary one.
+fn drawing_with(place: Str, name: Str) -> Drawing {
+  drawing = parse(place.replace("%", "NAME"))
+  Drawing {
+    arrows: drawing.arrows.map(((a, b)) => (a.replace("NAME", name), b.replace("NAME", name))),
+    variables: drawing.variables.map(each => each.replace("NAME", name)),
+    unmeasured: drawing.unmeasured.map(each => each.replace("NAME", name)),
+  }
+}
+
+test "unmeasured is never a name without quotes, and always is with them" {
+  place = each(places)
+  column = place.cut('%').0.size + 1
+  expect refusal(place.replace("%", "unmeasured"))
+    == "1:{column} write a list like unmeasured: a, b, or if this is a variable, put it in quotes"
+  expect parse(place.replace("%", `"unmeasured"`)) == drawing_with(place, "unmeasured")
+}
+
+test "only the exact word, without quotes, begins a list" {
+  name = each("Unmeasured", "UNMEASURED", "unmeasured_2", "unmeasured.", "unmeasuredé", "unmeasure")
+  colon = each(":", " \t: ")
+  for place in places {
+    expect parse(place.replace("%", name)) == drawing_with(place, name)
+  }
+
+  expect parse("{name}{colon}u") fails ParseError { .. }
+  expect parse("unmeasured{colon}u") == Drawing { unmeasured: ["u"] }
+  expect refusal("\"unmeasured\"{colon}u")
+    == "1:1 to begin a list, write unmeasured: without quotes"
+}
+
 table Piece | text: Str {
   name      | "é"
   keyword   | "unmeasured:"
