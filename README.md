@@ -121,11 +121,16 @@ These slips would change the answer, so they're refused, with the line, the colu
 - **A variable by itself straight after a list of unmeasured ones,** whatever semicolons, line breaks or
   comments come between. For `unmeasured: u; v`, write `unmeasured: u, v`, or begin a second list. If v is
   measured, move it to the top. A variable can be by itself anywhere else.
+- **The word `unmeasured` anywhere but at the start of a list, with its colon,** such as a heading on a
+  line of its own. In quotes it's an ordinary name, which never begins a list, so a path or a loop
+  prints it in quotes.
 
 Not every slip can be caught. Each of these is accepted, and can hide a common cause:
 - Names are compared exactly, so two encodings of a name are two variables, even if they look the same.
   For example, `ö` can be one character, or an `o` and a combining mark.
 - `# of visits -> x` is a comment, and so is the end of `x <- Visit # 1 -> y`. Put such a name in quotes.
+- `y.` and `Unmeasured` are ordinary names. So `Age -> y.` has no arrow into y, and a heading
+  `Unmeasured` leaves the names under it measured.
 
 ## What's proved
 The claims are on the calls in causal.stet, in terms of the names that you gave. core/meaning.stet

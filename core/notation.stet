@@ -18,6 +18,7 @@ pub data Drawing {
 const blank = ascii_set(" \t")
 const quote_or_line_end = ascii_set("\"\n")
 const byte_order_mark = "\u{feff}"
+const keyword = "unmeasured"
 
 pub fn parse(text: Str) -> Drawing fails ParseError {
   // A scanner only counts LF when it says which line an error is on.
@@ -58,7 +59,9 @@ fn read_chain(edit scanner: Scanner, edit drawing: Drawing, follows_list: Bool) 
   start = scanner.offset()
   var name = read_name(edit scanner)
   drawing.variables.push(name)
-  skip_blanks(edit scanner)
+  if name == keyword and scanner.rest.starts_with(":") {
+    fail scanner.error_at(start, "to begin a list, write unmeasured: without quotes")
+  }
 
   // If this was meant as more of the list, it would stay measured.
   if follows_list and is_at_statement_end(scanner) {
@@ -80,7 +83,6 @@ fn read_chain(edit scanner: Scanner, edit drawing: Drawing, follows_list: Bool) 
     next = read_name(edit scanner)
     drawing.arrows.push(if is_forward { (name, next) } else { (next, name) })
     name = next
-    skip_blanks(edit scanner)
   }
 }
 
@@ -89,7 +91,7 @@ fn eat_list_start(edit scanner: Scanner) -> Bool fails ParseError {
   claim scanner.remaining() <= old scanner.remaining()
 
   var ahead = scanner
-  if read_name(edit ahead) != "unmeasured" or not eat(edit ahead, ":") { return false }
+  if not (ahead.eat(keyword) and eat(edit ahead, ":")) { return false }
   scanner = ahead
   true
 }
@@ -102,11 +104,13 @@ fn read_unmeasured(edit scanner: Scanner, edit drawing: Drawing) fails ParseErro
   if not is_at_statement_end(scanner) { fail scanner.error("expected a comma") }
 }
 
+// Reads a name, and the blanks on either side of it.
 fn read_name(edit scanner: Scanner) -> Text fails ParseError {
   claim scanner.remaining() <= old scanner.remaining()
   claim if succeeds { scanner.remaining() < old scanner.remaining() }
 
   is_quoted = eat(edit scanner, "\"")
+  start = scanner.offset()
   name = if is_quoted {
     scanner.eat_until_one_of(quote_or_line_end)
   } else {
@@ -115,13 +119,21 @@ fn read_name(edit scanner: Scanner) -> Text fails ParseError {
 
   if name.is_empty() { fail scanner.error("expected a variable's name") }
   if is_quoted and not scanner.eat("\"") { fail scanner.error("expected a closing quote") }
+  skip_blanks(edit scanner)
+
+  // If this was meant as a heading, the names under it would stay measured.
+  if not is_quoted and name == keyword {
+    advice = "write a list like unmeasured: a, b, or if this is a variable, put it in quotes"
+    fail scanner.error_at(start, advice)
+  }
+
   name
 }
 
 // Returns a name as a diagram's text would have it. No text can hold a name that has a quote, so
 // that's doubled, which keeps it from looking like the name's end.
 pub fn write_name(name: Str) -> Text {
-  if not name.is_empty() and name.chars.all(is_name_char) { return name }
+  if not name.is_empty() and name != keyword and name.chars.all(is_name_char) { return name }
   "\"{name.replace("\"", "\"\"")}\""
 }
 

@@ -26,7 +26,7 @@ expect parse("  \n ") == Drawing {}
 test "a name is a word in any script, or anything in quotes" {
   expect parse("Größe_2.b -> आयु").arrows == [("Größe_2.b", "आयु")]
   expect parse(`"x-ray; #1" -> "a -> b"`).arrows == [("x-ray; #1", "a -> b")]
-  expect parse("unmeasured -> b").arrows == [("unmeasured", "b")]
+  expect parse(`"unmeasured" -> b`).arrows == [("unmeasured", "b")]
 }
 
 test "a mistyped arrow is never read as something else" {

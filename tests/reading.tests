@@ -5,10 +5,10 @@ import random
 import ./model { Model, random_model }
 
 // Some of these differ only slightly, or look like a part of the notation.
-const bare_names: List<Text> = ["age", "Age", "x.1", "_", "7", "Größe", "आयु", "unmeasured"]
+const bare_names: List<Text> = ["age", "Age", "x.1", "_", "7", "Größe", "आयु", "Unmeasured"]
 
 const odd_names: List<Text> = [
-  "age ", " ", "a -> b", "<-", "x; y", "#1", "a, b", "unmeasured: age", "\\", "\t",
+  "age ", " ", "a -> b", "<-", "x; y", "#1", "a, b", "unmeasured", "unmeasured: age", "\\", "\t",
 ]
 
 const blanks: List<Text> = ["", "", " ", "\t", "  "]
