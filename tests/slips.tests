@@ -89,3 +89,18 @@ test "a name can end with a period, or be much like unmeasured" {
   expect outcome("x <- Weight..kg. -> y; x <- Unmeasured -> y; x <- unmeasured_2 -> y")
     == "adjust for [Unmeasured, Weight..kg., unmeasured_2]"
 }
+
+test "a pasted space doesn't split a variable in two" {
+  space = each(" ", "\t", "\u{a0}", "\u{200b}", "\u{feff}")
+  expect outcome("x <- \"Age{space}\"; Age -> y; x -> y") == "refused at 1:10"
+  expect outcome("x <- \"{space}Age\"; Age -> y; x -> y") == "refused at 1:7"
+}
+
+expect outcome(`x <- "Age at entry" -> y`) == "adjust for [Age at entry]"
+
+test "a name from pairs keeps its space, and is refused if it's printed and read back" {
+  diagram = Diagram.new([("Age ", "x"), ("Age ", "y")])
+  expect diagram.find_adjustment("x", "y") == :minimal(["Age "])
+  expect diagram.open_paths("x", "y").map(path => "{path}") == [`x <- "Age " -> y`]
+  expect outcome(`x <- "Age " -> y`) == "refused at 1:10"
+}
