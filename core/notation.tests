@@ -228,6 +228,35 @@ test "only the exact word, without quotes, begins a list" {
     == "1:1 to begin a list, write unmeasured: without quotes"
 }
 
+// Unicode's white space, the zero-width space and the byte order mark.
+fn is_padding(c: Char) -> Bool {
+  c is '\t'..='\r' | ' ' | '\u{85}' | '\u{a0}' | '\u{1680}' | '\u{2000}'..='\u{200b}'
+    or c is '\u{2028}' | '\u{2029}' | '\u{202f}' | '\u{205f}' | '\u{3000}' | '\u{feff}'
+}
+
+const padding_advice = "remove the space, which may be invisible, from this end of the name"
+
+test "a quoted name can have any character inside it, and any but a space at its edge" {
+  set_time_limit(120s)
+  each_char(except: "\"\r\n", c => {
+    expect parse("\"é{c}b\"").variables == ["é{c}b"]
+    for (name, column) in [("{c}é", 2), ("é{c}", 3)] {
+      if is_padding(c) {
+        expect refusal("\"{name}\"") == "1:{column} {padding_advice}"
+      } else {
+        expect parse("\"{name}\"").variables == [name]
+      }
+    }
+  })
+}
+
+test "a space at the edge of a quoted name is refused, wherever the name stands" {
+  place = each(places)
+  (name, at) = each((" ", 0), (" a ", 0), ("\u{feff}\ta", 0), ("a b \u{200b}", 3))
+  expect refusal(place.replace("%", "\"{name}\""))
+    == "1:{place.cut('%').0.size + 2 + at} {padding_advice}"
+}
+
 table Piece | text: Str {
   name      | "é"
   keyword   | "unmeasured:"

@@ -15,24 +15,31 @@ test "only a name that needs quotes is printed in them" {
   expect "{path}" == `Größe_2.b -> "Heart disease" <- "5"" nail" -> ""`
 }
 
-table Piece | text: Str {
-  letter    | "é"
-  keyword   | "unmeasured"
-  forward   | " -> "
-  backward  | "<-"
-  quote     | "\""
-  backslash | "\\"
-  semicolon | ";"
-  comment   | "#"
-  space     | " "
-  newline   | "\n"
+table Piece  | text: Str {
+  letter     | "é"
+  keyword    | "unmeasured"
+  forward    | " -> "
+  backward   | "<-"
+  quote      | "\""
+  backslash  | "\\"
+  semicolon  | ";"
+  comment    | "#"
+  space      | " "
+  no_break   | "\u{a0}"
+  no_width   | "\u{200b}"
+  order_mark | "\u{feff}"
+  newline    | "\n"
 }
 
 fn name_of(pieces: [Piece]) -> Text { pieces.map(piece => piece.text).join("") }
 
-// NOTES.md says which names a diagram's text can hold.
+// NOTES.md and README.md say which names a diagram's text can hold.
 fn can_be_written(name: Str) -> Bool {
-  not name.is_empty() and not name.chars.any(c => c is '"' | '\r' | '\n')
+  chars = name.char_list()
+  edges = chars.first_items(1) + chars.last_items(1)
+  not name.is_empty()
+    and not chars.any(c => c is '"' | '\r' | '\n')
+    and not edges.any(c => c.is_space() or c is '\u{200b}' | '\u{feff}')
 }
 
 test "a printed path reads back as itself" (a: List<Piece>, b: Text, direction: Direction) {
