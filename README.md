@@ -124,6 +124,9 @@ These slips would change the answer, so they're refused, with the line, the colu
 - **The word `unmeasured` anywhere but at the start of a list, with its colon,** such as a heading on a
   line of its own. In quotes it's an ordinary name, which never begins a list, so a path or a loop
   prints it in quotes.
+- **A space at either end of a quoted name,** as in `"Age "`. That's white space of any kind, a zero-width
+  space (U+200B) or a byte order mark (U+FEFF). `Diagram.new` still takes any name. A path or a loop
+  prints such a name exactly, and that text is refused if it's read back.
 
 Not every slip can be caught. Each of these is accepted, and can hide a common cause:
 - Names are compared exactly, so two encodings of a name are two variables, even if they look the same.

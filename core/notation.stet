@@ -119,6 +119,13 @@ fn read_name(edit scanner: Scanner) -> Text fails ParseError {
 
   if name.is_empty() { fail scanner.error("expected a variable's name") }
   if is_quoted and not scanner.eat("\"") { fail scanner.error("expected a closing quote") }
+
+  // With a space that was pasted along with it, a name would be a second variable.
+  if is_quoted and find_padding(name) is some(at) {
+    advice = "remove the space, which may be invisible, from this end of the name"
+    fail scanner.error_at(start + at, advice)
+  }
+
   skip_blanks(edit scanner)
 
   // If this was meant as a heading, the names under it would stay measured.
@@ -129,6 +136,15 @@ fn read_name(edit scanner: Scanner) -> Text fails ParseError {
 
   name
 }
+
+// Returns the offset of any spaces that begin a name, or else of any that end it.
+fn find_padding(name: Str) -> Size? {
+  if not unicode.split_prefix_where(name, is_padding).0.is_empty() { return 0 }
+  (rest, padding) = unicode.split_suffix_where(name, is_padding)
+  if padding.is_empty() { none } else { rest.size }
+}
+
+fn is_padding(c: Char) -> Bool { c.is_space() or c is '\u{200b}' | '\u{feff}' }
 
 // Returns a name as a diagram's text would have it. No text can hold a name that has a quote, so
 // that's doubled, which keeps it from looking like the name's end.

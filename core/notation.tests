@@ -229,7 +229,7 @@ test "only the exact word, without quotes, begins a list" {
 }
 
 // Unicode's white space, the zero-width space and the byte order mark.
-fn is_padding(c: Char) -> Bool {
+fn is_any_space(c: Char) -> Bool {
   c is '\t'..='\r' | ' ' | '\u{85}' | '\u{a0}' | '\u{1680}' | '\u{2000}'..='\u{200b}'
     or c is '\u{2028}' | '\u{2029}' | '\u{202f}' | '\u{205f}' | '\u{3000}' | '\u{feff}'
 }
@@ -241,7 +241,7 @@ test "a quoted name can have any character inside it, and any but a space at its
   each_char(except: "\"\r\n", c => {
     expect parse("\"é{c}b\"").variables == ["é{c}b"]
     for (name, column) in [("{c}é", 2), ("é{c}", 3)] {
-      if is_padding(c) {
+      if is_any_space(c) {
         expect refusal("\"{name}\"") == "1:{column} {padding_advice}"
       } else {
         expect parse("\"{name}\"").variables == [name]

@@ -8,7 +8,7 @@ import ./model { Model, random_model }
 const bare_names: List<Text> = ["age", "Age", "x.1", "_", "7", "Größe", "आयु", "Unmeasured"]
 
 const odd_names: List<Text> = [
-  "age ", " ", "a -> b", "<-", "x; y", "#1", "a, b", "unmeasured", "unmeasured: age", "\\", "\t",
+  "a ge", "a -> b", "<-", "x; y", "#1", "a, b", "unmeasured", "unmeasured: age", "\\", "a\tb",
 ]
 
 const blanks: List<Text> = ["", "", " ", "\t", "  "]
@@ -108,6 +108,13 @@ test "a text keeps every variable, arrow, direction and unmeasured name" (seed: 
     expect_same(Diagram.parse(writer.text), model)
     expect_same(model.diagram(), model)
   }
+}
+
+test "a diagram that's built from pairs keeps names that a text can't have" (seed: u32) {
+  var rng = random.new(seed)
+  names: List<Text> = ["age", "age ", " age", " ", "\t", "\u{200b}", "\u{feff}age", "", "\"\n"]
+  model = random_model(edit rng, names)
+  expect_same(model.diagram(), model)
 }
 
 test "a name in quotes is kept exactly" (middle: Text) {
