@@ -97,6 +97,7 @@ fn eat_list_start(edit scanner: Scanner) -> Bool fails ParseError {
 }
 
 fn read_unmeasured(edit scanner: Scanner, edit drawing: Drawing) fails ParseError {
+  claim scanner.remaining() <= old scanner.remaining()
   claim if succeeds { scanner.remaining() < old scanner.remaining() }
 
   drawing.unmeasured.push(read_name(edit scanner))
