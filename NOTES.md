@@ -20,6 +20,7 @@ None.
 12. The alternatives are exactly the minimal sets, each once.
 13. No set that works costs less than the one that I'm told is cheapest.
 14. A `#` that touches an unquoted name never shortens that name or hides my arrows. The text is refused.
+15. A printed path or loop reads back as itself or is refused, and is never read as another.
 
 ## Other rules
 - Names are compared exactly, so `age` and `Age` are two variables, and so are two encodings of `ö`.
@@ -33,6 +34,8 @@ None.
 - A line ends with LF, CR or CR LF. Unicode's other line breaks, such as U+2028, are refused outside
   quotes, even in a comment.
 - A quoted name can't be empty, or hold a double quote, LF or CR. `Diagram.new` takes any name.
+- The white space that can't begin or end a quoted name is Unicode's White_Space. The refusal points at
+  the space, since it may be invisible. Invisible characters other than U+200B and U+FEFF are kept.
 - A path or a loop prints as it would be written in a diagram, with quotes around a name that needs
   them. A double quote inside a name is printed twice.
 - If either side of a question is empty, the verdict is independent.

@@ -128,12 +128,14 @@ These slips would change the answer, so they're refused, with the line, the colu
   space (U+200B) or a byte order mark (U+FEFF). `Diagram.new` still takes any name. A path or a loop
   prints such a name exactly, and that text is refused if it's read back.
 
-Not every slip can be caught. Each of these is accepted, and can hide a common cause:
+Not every slip can be caught. Each of these is accepted, and can change the answer:
 - Names are compared exactly, so two encodings of a name are two variables, even if they look the same.
   For example, `ö` can be one character, or an `o` and a combining mark.
-- `# of visits -> x` is a comment, and so is the end of `x <- Visit # 1 -> y`. Put such a name in quotes.
-- `y.` and `Unmeasured` are ordinary names. So `Age -> y.` has no arrow into y, and a heading
-  `Unmeasured` leaves the names under it measured.
+- `# of visits -> x` is a comment, as are `##children -> x` and the end of `x <- Visit # 1 -> y`. Put
+  such a name in quotes.
+- A name can end with a period, as `Weight..kg.` does. So `y.` is an ordinary name, and `Age -> y.` has no
+  arrow into y.
+- `Unmeasured` is an ordinary name too. As a heading, it leaves the names under it measured.
 
 ## What's proved
 The claims are on the calls in causal.stet, in terms of the names that you gave. core/meaning.stet
@@ -198,7 +200,7 @@ than you asked for if those are all that are left. The other ways to go through 
 - That reading a text keeps every variable, arrow, direction and unmeasured name, and which texts
   are refused. Random diagrams are written out with odd names, chains, comments and spacing, and
   read back. Every character is tried in a comment, beside a `#`, and at the start, middle and end of
-  an unquoted name.
+  a name, with quotes and without.
 - That a path is a shortest one, and that a listing comes shortest first.
 - That lists of names or arrows are sorted and have no repeats.
 - Which minimal set is suggested.

@@ -103,8 +103,8 @@ pub fn Diagram.new(arrows: [(Text, Text)], unmeasured: [Str] = [], variables: [S
 }
 
 // Reads a diagram from text. Each line is a chain of arrows such as `a <- b -> "c d"`, a variable
-// by itself, or a list such as `unmeasured: a, b`. A `;` also ends a line, and `#` starts a
-// comment.
+// by itself, or a list such as `unmeasured: a, b`. A `;` also ends a line, and a `#` that
+// touches no unquoted name starts a comment. README.md lists the slips that are refused.
 pub fn Diagram.parse(text: Str) -> Diagram fails Problem {
   claim terminates
 
