@@ -1,7 +1,10 @@
 import causal { Diagram }
 import random
-import ./model { Model, Question, layered_model, random_model, small_models }
-import ./warmup { warmup_study }
+import ./support/diagrams { forty_pairs, warmup_study }
+import ./support/generators {
+  all_questions, layered_model, questions_on_x, random_model, random_questions, small_models,
+}
+import ./support/model { Model, Question }
 
 fn alternatives(required: [Str] = [], ruled_out: [Str] = []) -> List<Text> {
   sets = warmup_study().minimal_adjustments("Warmup", "Injury", required, ruled_out).list()
@@ -63,8 +66,7 @@ test "alternatives are refused for the same reasons as a suggestion" {
 }
 
 test "the first few of a trillion alternatives come at once" {
-  pairs = List.filled_by(40, n => "x <- a{n + 1} <- b{n + 1} -> y\n").join("")
-  sets = Diagram.parse(pairs + "x -> y").minimal_adjustments("x", "y").first_items(10)
+  sets = forty_pairs().minimal_adjustments("x", "y").first_items(10)
   expect Set.of(sets).size == 10
   for members in sets {
     expect members.size == 40
@@ -86,16 +88,16 @@ fn compare(model: Model, questions: [Question]) {
 
 test "under any conditions, a diagram of five variables has the model's alternatives" {
   set_time_limit(120s)
-  for model in small_models() { compare(model, model.all_questions()) }
+  for model in small_models() { compare(model, all_questions(model)) }
 }
 
 test "larger diagrams have the model's alternatives" (seed: u32) {
   set_time_limit(120s)
   var rng = random.new(seed)
   model = random_model(edit rng)
-  compare(model, model.random_questions(edit rng))
+  compare(model, random_questions(model, edit rng))
   layered = layered_model(edit rng)
-  compare(layered, layered.questions_on_x(edit rng))
+  compare(layered, questions_on_x(layered, edit rng))
 }
 
 test "the alternatives' order doesn't depend on the order of arrows or names" (seed: u32) {
@@ -104,7 +106,7 @@ test "the alternatives' order doesn't depend on the order of arrows or names" (s
   var shuffled = copy model
   rng.shuffle(edit shuffled.names)
   rng.shuffle(edit shuffled.arrows)
-  for question in model.questions_on_x(edit rng) {
+  for question in questions_on_x(model, edit rng) {
     reversed = Question {
       ..question,
       required: question.required.reversed(),

@@ -1,9 +1,10 @@
 import causal { Cheapest, Diagram, Problem }
 import random
-import ./model {
-  Model, Question, layered_model, random_model, small_models, subsets, without_spares,
+import ./support/diagrams { forty_pairs, warmup_study }
+import ./support/generators {
+  all_questions, layered_model, questions_on_x, random_model, random_questions, small_models,
 }
-import ./warmup { warmup_study }
+import ./support/model { Model, Question, subsets, without_spares }
 
 fn cheapest(required: [Str] = [], ruled_out: [Str] = [], costs: [(Text, Int)] = []) -> Cheapest {
   warmup_study().cheapest_adjustment("Warmup", "Injury", required, ruled_out, costs)
@@ -53,8 +54,7 @@ test "the cheapest set can be smaller than the suggestion, and a total can pass 
 }
 
 test "the cheapest of a trillion sets is found at once" {
-  pairs = List.filled_by(40, n => "x <- a{n + 1} <- b{n + 1} -> y\n").join("")
-  expect Diagram.parse(pairs + "x -> y").cheapest_adjustment("x", "y")
+  expect forty_pairs().cheapest_adjustment("x", "y")
     == :found(List.filled_by(40, n => "b{n + 1}").sorted(), 40)
 }
 
@@ -155,13 +155,13 @@ fn compare(model: Model, questions: [Question], costs: [(Text, Int)]) {
 
 test "under any conditions, a diagram of five variables gets the model's smallest set" {
   set_time_limit(120s)
-  for model in small_models() { compare(model, model.all_questions(), []) }
+  for model in small_models() { compare(model, all_questions(model), []) }
 }
 
 test "whichever variables are on file, a diagram of five gets the model's cheapest set" {
   set_time_limit(120s)
   for model in small_models() {
-    for question in model.all_questions().filter(question => question.ruled_out.is_empty()) {
+    for question in all_questions(model).filter(question => question.ruled_out.is_empty()) {
       others = model.names.filter(name => name != question.cause and name != question.effect)
       for on_file in subsets(others) { compare(model, [question], on_file.map(name => (name, 0))) }
     }
@@ -178,9 +178,9 @@ test "larger diagrams get the model's cheapest set" (seed: u32) {
   set_time_limit(120s)
   var rng = random.new(seed)
   model = random_model(edit rng)
-  compare(model, model.random_questions(edit rng), random_costs(model, edit rng))
+  compare(model, random_questions(model, edit rng), random_costs(model, edit rng))
   layered = layered_model(edit rng)
-  compare(layered, layered.questions_on_x(edit rng), random_costs(layered, edit rng))
+  compare(layered, questions_on_x(layered, edit rng), random_costs(layered, edit rng))
 }
 
 // Some of the variables are on file, or most of them, or all.
@@ -195,7 +195,7 @@ test "larger diagrams with variables on file get the model's cheapest set" (seed
   set_time_limit(120s)
   var rng = random.new(seed)
   model = random_model(edit rng)
-  compare(model, model.random_questions(edit rng), costs_with_zeros(model, edit rng))
+  compare(model, random_questions(model, edit rng), costs_with_zeros(model, edit rng))
   layered = layered_model(edit rng)
-  compare(layered, layered.questions_on_x(edit rng), costs_with_zeros(layered, edit rng))
+  compare(layered, questions_on_x(layered, edit rng), costs_with_zeros(layered, edit rng))
 }

@@ -1,6 +1,7 @@
 import causal { Diagram }
 import random
-import ./model { Model, random_model, small_models, subsets }
+import ./support/generators { each_pair, random_model, small_models }
+import ./support/model { Model, subsets }
 
 // Assesses a set for the effect of x on y.
 fn assess(diagram: Str, members: [Str]) -> Text {
@@ -67,7 +68,7 @@ test "every set in a diagram of five variables is assessed as the model does" {
   set_time_limit(120s)
   for model in small_models() {
     diagram = model.diagram()
-    model.each_pair((cause, effect, others) => {
+    each_pair(model, (cause, effect, others) => {
       for members in subsets(others) { compare(model, diagram, cause, effect, members) }
     })
   }
@@ -77,7 +78,7 @@ test "sets in larger diagrams are assessed as the model does" (seed: u32) {
   var rng = random.new(seed)
   model = random_model(edit rng)
   diagram = model.diagram()
-  model.each_pair((cause, effect, others) => {
+  each_pair(model, (cause, effect, others) => {
     compare(model, diagram, cause, effect, others.filter(_ => rng.below(4) == 0))
   })
 }

@@ -1,7 +1,8 @@
 import causal { Diagram, Problem }
 import random
-import ./model { Model, Question, random_model, small_models }
-import ./warmup { warmup_study }
+import ./support/diagrams { warmup_study }
+import ./support/generators { all_questions, random_model, random_questions, small_models }
+import ./support/model { Model, Question }
 
 fn suggest(required: [Str] = [], ruled_out: [Str] = []) -> Text {
   match warmup_study().find_adjustment("Warmup", "Injury", required, ruled_out) {
@@ -71,12 +72,12 @@ fn compare(model: Model, questions: [Question]) {
 
 test "under any conditions, a diagram of five variables gets one of the model's sets" {
   set_time_limit(120s)
-  for model in small_models() { compare(model, model.all_questions()) }
+  for model in small_models() { compare(model, all_questions(model)) }
 }
 
 test "under conditions, larger diagrams get one of the model's sets" (seed: u32) {
   set_time_limit(120s)
   var rng = random.new(seed)
   model = random_model(edit rng)
-  compare(model, model.random_questions(edit rng))
+  compare(model, random_questions(model, edit rng))
 }

@@ -1,6 +1,7 @@
 import causal { Diagram }
 import random
-import ./model { Model, random_model, small_models, subsets }
+import ./support/generators { each_pair, random_model, small_models }
+import ./support/model { Model, subsets }
 
 // Finds a set for the effect of x on y.
 fn find(diagram: Str) -> Text {
@@ -53,7 +54,7 @@ test "the cause and the effect are two variables of the diagram" {
 
 fn compare(model: Model) {
   diagram = model.diagram()
-  model.each_pair((cause, effect, others) => match diagram.find_adjustment(cause, effect) {
+  each_pair(model, (cause, effect, others) => match diagram.find_adjustment(cause, effect) {
     :minimal(members) => {
       expect members == others.filter(name => members.has(name)).sorted()
       expect subsets(members).filter(set => model.is_adjustment(cause, effect, set)) == [members]

@@ -1,6 +1,7 @@
 import causal { Diagram, Problem }
 import random
-import ./model { Model, random_model, small_models, subsets }
+import ./support/generators { each_pair, random_model, small_models }
+import ./support/model { Model, subsets }
 
 // Returns the open path that's shown, or "independent".
 fn verdict(diagram: Str, left: [Str], right: [Str], given: [Str] = []) -> Text {
@@ -69,7 +70,7 @@ test "every verdict about five variables agrees with the model" {
   set_time_limit(120s)
   for model in small_models() {
     diagram = model.diagram()
-    model.each_pair((start, end, others) => {
+    each_pair(model, (start, end, others) => {
       for given in subsets(others) { compare(model, diagram, [start], [end], given) }
     })
   }

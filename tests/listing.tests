@@ -1,6 +1,7 @@
 import causal { Diagram, OpenPath }
 import random
-import ./model { Model, random_model, small_models, subsets }
+import ./support/generators { each_pair, random_model, small_models }
+import ./support/model { Model, subsets }
 
 test "open paths are listed shortest first" {
   diagram = Diagram.parse("x <- a -> m <- b -> y; x <- c -> y; x -> y")
@@ -58,7 +59,7 @@ test "every listing in a diagram of five variables is the model's" {
   set_time_limit(120s)
   for model in small_models() {
     diagram = model.diagram()
-    model.each_pair((start, end, others) => {
+    each_pair(model, (start, end, others) => {
       for given in subsets(others) { compare(model, diagram, start, end, given) }
     })
   }
@@ -69,7 +70,7 @@ test "listings in larger diagrams are the model's" (seed: u32) {
   var rng = random.new(seed)
   model = random_model(edit rng)
   diagram = model.diagram()
-  model.each_pair((start, end, others) => {
+  each_pair(model, (start, end, others) => {
     compare(model, diagram, start, end, others.filter(_ => rng.below(4) == 0))
   })
 }

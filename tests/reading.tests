@@ -2,7 +2,8 @@
 
 import causal { Diagram }
 import random
-import ./model { Model, random_model }
+import ./support/generators { random_model }
+import ./support/model { Model }
 
 // Some of these differ only slightly, or look like a part of the notation.
 const bare_names: List<Text> = ["age", "Age", "x.1", "_", "7", "Größe", "आयु", "Unmeasured"]

@@ -2,7 +2,6 @@
 // with the package, and only calls it to build the same diagram.
 
 import causal { Diagram, Obstacle, OpenPath }
-import random
 
 pub data Model { names: List<Text>, arrows: List<(Text, Text)>, unmeasured: List<Text> = [] }
 
@@ -99,44 +98,6 @@ pub fn Model.is_obstacle(self, question: Question, obstacle: Obstacle) -> Bool {
     and @agrees_with(obstacle.path)
 }
 
-// Returns the variables that a question may require.
-fn Model.requirable(self, cause: Str, others: [Text]) -> List<Text> {
-  others.filter(name => not @unmeasured.has(name) and not @affects(cause, name))
-}
-
-// Returns every question that isn't refused, and in which the effect doesn't come before the cause.
-pub fn Model.all_questions(self) -> List<Question> {
-  var questions = List<Question>()
-  for (cause, effect) in forward_pairs(@names) {
-    others = @names.filter(name => name != cause and name != effect)
-    for required in subsets(@requirable(cause, others)) {
-      for ruled_out in subsets(others.filter(name => not required.has(name))) {
-        questions.push(Question { cause, effect, required, ruled_out })
-      }
-    }
-  }
-
-  questions
-}
-
-// Returns a question for each ordered pair of variables, with a few conditions.
-pub fn Model.random_questions(self, edit rng: random.Rng) -> List<Question> {
-  var questions = List<Question>()
-  @each_pair((cause, effect, others) => {
-    required = @requirable(cause, others).filter(_ => rng.below(5) == 0)
-    ruled_out = others.filter(name => not required.has(name) and rng.below(7) == 0)
-    questions.push(Question { cause, effect, required, ruled_out })
-  })
-
-  questions
-}
-
-// Returns some questions about the effect of x on y.
-pub fn Model.questions_on_x(self, edit rng: random.Rng) -> List<Question> {
-  @random_questions(edit rng).filter(question => question.cause == "x" and question.effect == "y")
-    + [Question { cause: "x", effect: "y" }]
-}
-
 // Whether each of a path's arrows is shown the way that it was drawn.
 pub fn Model.agrees_with(self, path: OpenPath) -> Bool {
   for at, direction in path.directions {
@@ -152,65 +113,4 @@ pub fn subsets<T: Copy + Owned>(items: [T]) -> List<List<T>> {
   var all: List<List<T>> = [List<T>()]
   for item in items { all.append(all.map(subset => subset + [item])) }
   all
-}
-
-// Returns every diagram of five variables, apart from how they're named.
-pub fn small_models() -> List<Model> {
-  names: List<Text> = ["a", "b", "c", "d", "e"]
-  subsets(forward_pairs(names)).map(arrows => Model { names, arrows })
-}
-
-const plain_names: List<Text> = List.filled_by(9, n => "v{n}")
-
-// Returns a diagram of up to nine variables, whose names and arrows are in no particular order.
-pub fn random_model(edit rng: random.Rng, choices: [Text] = plain_names) -> Model {
-  var names = copy choices[..2 + rng.below(8)]
-  rng.shuffle(edit names)
-  density = 15 + rng.below(40)
-  var arrows = forward_pairs(names).filter(_ => rng.below(100) < density)
-  rng.shuffle(edit arrows)
-  rng.shuffle(edit names)
-  Model { names, arrows, unmeasured: names.filter(_ => rng.below(4) == 0) }
-}
-
-// Returns a diagram of ten variables whose arrows mostly go from one layer to the next. The effect
-// of x on y tends to have several minimal sets there, as it seldom does in `random_model`.
-pub fn layered_model(edit rng: random.Rng) -> Model {
-  var others = copy plain_names[..8]
-  rng.shuffle(edit others)
-  var arrows: List<(Text, Text)> = [("x", "y")]
-  for at, name in others {
-    if at / 2 == 0 { arrows.push((name, "x")) }
-    if at / 2 == 3 { arrows.push((name, "y")) }
-    for before, other in others[..at] {
-      gap = at / 2 - before / 2
-      if rng.below(100) < (if gap == 1 { 55 } else { 6 }) {
-        // Arrows lead away from the third layer, so they can't form a loop.
-        arrows.push(if at / 2 <= 2 { (name, other) } else { (other, name) })
-      }
-    }
-  }
-
-  rng.shuffle(edit arrows)
-  Model { names: others + ["x", "y"], arrows, unmeasured: others.filter(_ => rng.below(12) == 0) }
-}
-
-fn forward_pairs(names: [Text]) -> List<(Text, Text)> {
-  var pairs = List<(Text, Text)>()
-  for at, cause in names {
-    for effect in names[at + 1..] { pairs.push((cause, effect)) }
-  }
-
-  pairs
-}
-
-// Calls `check` with each ordered pair of a model's variables, and all the others.
-pub fn Model.each_pair<E>(self, check: fn(Text, Text, [Text]) fails E) fails E {
-  for first in @names {
-    for second in @names {
-      if first != second {
-        check(first, second, @names.filter(name => name != first and name != second))
-      }
-    }
-  }
 }
