@@ -2,6 +2,7 @@
 // meant.
 
 import causal { Diagram }
+import ./support/answers { describe }
 
 // Returns the suggestion for the effect of x on y, or the line and column of a refusal.
 fn outcome(text: Str) -> Text {
@@ -9,10 +10,7 @@ fn outcome(text: Str) -> Text {
     return "refused at {error.line}:{error.column}"
   }
 
-  match diagram.find_adjustment("x", "y") {
-    :minimal(names) => "adjust for [{names.join(", ")}]"
-    :impossible(obstacle) => "impossible: {obstacle.path} given [{obstacle.given.join(", ")}]"
-  }
+  describe(diagram.find_adjustment("x", "y"))
 }
 
 test "a name doesn't lose its final #" {

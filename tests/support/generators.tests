@@ -68,6 +68,13 @@ pub fn each_pair<E>(model: Model, check: fn(Text, Text, [Text]) fails E) fails E
   }
 }
 
+// Returns a question for each ordered pair of variables, with no conditions.
+pub fn plain_questions(model: Model) -> List<Question> {
+  var questions = List<Question>()
+  each_pair(model, (cause, effect, _) => questions.push(Question { cause, effect }))
+  questions
+}
+
 // Returns the variables that a question may require.
 fn requirable(model: Model, cause: Str, others: [Text]) -> List<Text> {
   others.filter(name => not model.unmeasured.has(name) and not model.affects(cause, name))
