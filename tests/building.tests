@@ -1,3 +1,7 @@
+// Tests `Diagram.new`, and the calls that return what a diagram holds.
+
+import causal { Diagram, Problem }
+
 test "a diagram has the variables that its arrows name, and any others that are listed" {
   diagram = Diagram.new([("b", "c"), ("a", "b")], unmeasured: ["b"], variables: ["z", "a"])
   expect diagram.variables() == ["a", "b", "c", "z"]
@@ -33,20 +37,4 @@ test "a diagram keeps exactly its arrows, unless they have a loop" (pairs: List<
   }
 
   expect diagram.arrows() == Set.of(arrows).keys().sorted()
-}
-
-test "a diagram can be read from text" {
-  diagram = Diagram.parse("unmeasured: u\nx <- u -> y\nlone")
-  expect diagram.variables() == ["lone", "u", "x", "y"]
-  expect diagram.unmeasured() == ["u"]
-  expect diagram.arrows() == [("u", "x"), ("u", "y")]
-}
-
-test "a text is refused for the same reasons, and for its syntax" {
-  expect Diagram.parse("a -> b -> a") fails :cycle(_)
-  expect Diagram.parse("genes -> b; unmeasured: gense") fails :unknown_variable("gense")
-
-  error = SyntaxError { line: 2, column: 5, message: "expected a variable's name" }
-  expect Diagram.parse("a\nb ->") fails :syntax(found) and found == error
-  expect "{Problem.syntax(error)}" == "line 2, column 5: expected a variable's name"
 }
