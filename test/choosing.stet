@@ -2,16 +2,11 @@
 // to take under two seconds, whatever the costs.
 import causal { Diagram }
 import random
+import ./support/checks { Wrong, confirm }
 
 const variable_count = 1000
 const arrow_count = 3000
 const time_allowed = 2s
-
-data Wrong { what: Text }
-
-fn confirm(what: Str, holds: Bool) {
-  if not holds { fail Wrong { what } }
-}
 
 // Arrows only go from lower numbers to higher ones. The cause and the effect come last.
 type Arrows = Set<(Int, Int)>

@@ -2,14 +2,9 @@
 // took quadratic time, wouldn't finish. README.md says where listings and the cheapest set can be
 // that slow, and those cases aren't here.
 import causal { Diagram }
+import ./support/checks { Wrong, confirm }
 
 const count = 200_000
-
-data Wrong { what: Text }
-
-fn confirm(what: Str, holds: Bool) {
-  if not holds { fail Wrong { what } }
-}
 
 fn long_chain() {
   lines = List.filled_by(count, n => "n{n} -> n{n + 1}\n").join("")

@@ -174,15 +174,6 @@ fn random_costs(model: Model, edit rng: random.Rng) -> List<(Text, Int)> {
   model.names.filter(_ => rng.below(4) > 0).map(name => (name, 1 + rng.below(most)))
 }
 
-test "larger diagrams get the model's cheapest set" (seed: u32) {
-  set_time_limit(120s)
-  var rng = random.new(seed)
-  model = random_model(edit rng)
-  compare(model, random_questions(model, edit rng), random_costs(model, edit rng))
-  layered = layered_model(edit rng)
-  compare(layered, questions_on_x(layered, edit rng), random_costs(layered, edit rng))
-}
-
 // Some of the variables are on file, or most of them, or all.
 fn costs_with_zeros(model: Model, edit rng: random.Rng) -> List<(Text, Int)> {
   share = 1 + rng.below(4)
@@ -191,11 +182,20 @@ fn costs_with_zeros(model: Model, edit rng: random.Rng) -> List<(Text, Int)> {
   to_collect + on_file.map(name => (name, 0))
 }
 
-test "larger diagrams with variables on file get the model's cheapest set" (seed: u32) {
-  set_time_limit(120s)
+fn compare_larger(seed: u32, price_list: fn(Model, edit random.Rng) -> List<(Text, Int)>) {
   var rng = random.new(seed)
   model = random_model(edit rng)
-  compare(model, random_questions(model, edit rng), costs_with_zeros(model, edit rng))
+  compare(model, random_questions(model, edit rng), price_list(model, edit rng))
   layered = layered_model(edit rng)
-  compare(layered, questions_on_x(layered, edit rng), costs_with_zeros(layered, edit rng))
+  compare(layered, questions_on_x(layered, edit rng), price_list(layered, edit rng))
+}
+
+test "larger diagrams get the model's cheapest set" (seed: u32) {
+  set_time_limit(120s)
+  compare_larger(seed, random_costs)
+}
+
+test "larger diagrams with variables on file get the model's cheapest set" (seed: u32) {
+  set_time_limit(120s)
+  compare_larger(seed, costs_with_zeros)
 }
