@@ -56,6 +56,14 @@ test "a listing gives as many as are asked for, and stays finished" {
   expect sets.next() is none and sets.next() is none
 }
 
+test "only next moves a listing of alternatives on" {
+  diagram = Diagram.parse("x <- a <- b <- c -> y")
+  var sets = diagram.minimal_adjustments("x", "y")
+  for _ in 0..2 { expect sets.first_items(2) == [["c"], ["b"]] }
+  expect sets.next() is some(first) and first == ["c"]
+  expect sets.first_items(10) == [["b"], ["a"]]
+}
+
 test "alternatives are refused for the same reasons as a suggestion" {
   diagram = Diagram.parse("x <- u -> a -> y; x -> m -> y; unmeasured: u")
   expect diagram.minimal_adjustments("x", "y", required: ["m"]) fails :required_affected("m")

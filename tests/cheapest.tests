@@ -123,6 +123,14 @@ test "a bad cost is refused, with the variable's name" {
   expect ask(ruled_out: ["a"], costs: [("m", bad)]) fails :cost_out_of_range("m")
 }
 
+test "of two mistakes, a name comes before a condition, and the costs come last, in order" {
+  expect ask(required: ["m"], ruled_out: ["q"]) fails :unknown_variable("q")
+  expect ask(required: ["u"], costs: [("a", -1)]) fails :required_unmeasured("u")
+  expect ask(costs: [("a", -1), ("q", 1)]) fails :cost_out_of_range("a")
+  expect ask(costs: [("q", 1), ("a", -1)]) fails :unknown_variable("q")
+  expect ask(costs: [("a", 1), ("a", 2), ("m", -1)]) fails :two_costs("a")
+}
+
 test "a refusal says what's wrong with a cost" {
   expect "{Problem.cost_out_of_range("a")}" == `the cost of "a" has to be from 0 to 1,000,000,000`
   expect "{Problem.two_costs("a")}" == `"a" can't have two different costs`

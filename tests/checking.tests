@@ -37,6 +37,20 @@ test "a member is only called unmeasured if measuring it would help" {
   expect assess(diagram, ["v"]) == "x <- u -> y"
 }
 
+test "an unmeasured variable can be given in other questions, but can't be a member" {
+  text = "x <- u -> y; unmeasured: u"
+  diagram = Diagram.parse(text)
+  expect diagram.independence(["x"], ["y"], given: ["u"]) is :independent
+  expect diagram.open_back_doors("x", "y", given: ["u"]).count() == 0
+  expect assess(text, ["u"]) == "unmeasured u"
+}
+
+test "a set that leaves no back door open is still turned down if the cause affects it" {
+  text = "x -> m -> y; x <- u -> m"
+  expect Diagram.parse(text).open_back_doors("x", "y", given: ["m"]).count() == 0
+  expect assess(text, ["m"]) == "affected m"
+}
+
 expect assess("y -> x", []) == "x <- y"
 
 test "the cause and the effect are two variables, and neither is a member" {

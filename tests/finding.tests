@@ -49,6 +49,15 @@ test "a mediator is never suggested, even though it would block the back door" {
     == "impossible: x <- u -> m -> y given []"
 }
 
+test "the members are sorted by their bytes" {
+  expect suggest("x <- b -> y; x <- é -> y; x <- Z -> y; x <- 9 -> y; x <- 10 -> y")
+    == "adjust for [10, 9, Z, b, é]"
+}
+
+test "the cause and the effect can be unmeasured" {
+  expect suggest("x <- c -> y; unmeasured: x, y") == "adjust for [c]"
+}
+
 // ---- With variables that are required or ruled out
 
 fn suggest_for_warmup(required: [Str] = [], ruled_out: [Str] = []) -> Text {

@@ -14,6 +14,17 @@ test "open paths are listed shortest first" {
   expect diagram.open_paths("x", "y").first_items(9).size == 2
 }
 
+test "only next moves a listing of paths on" {
+  diagram = Diagram.parse("x -> y; x <- c -> y; x <- a -> b -> y")
+  var paths = diagram.open_paths("x", "y")
+  for _ in 0..2 {
+    expect paths.first_items(2).map(path => "{path}") == ["x -> y", "x <- c -> y"]
+  }
+
+  expect paths.next() is some(first) and "{first}" == "x -> y"
+  expect paths.first_items(10).map(path => "{path}") == ["x <- c -> y", "x <- a -> b -> y"]
+}
+
 test "a listing is refused for the same reasons as a verdict" {
   diagram = Diagram.parse("x -> y")
   expect diagram.open_paths("x", "x") fails :two_roles("x")

@@ -5,6 +5,13 @@ import scan { ParseError }
 import ../core/notation { Drawing, parse }
 import ./support/answers { describe }
 
+const hash_advice = "expected spaces around a comment's #, or quotes around a name that has a #"
+
+const keyword_advice =
+  "write a list like unmeasured: a, b, or if this is a variable, put it in quotes"
+
+const padding_advice = "remove the space, which may be invisible, from this end of the name"
+
 // Returns the line, the column and the words of a refusal.
 fn refusal(text: Str) -> Text {
   _ = parse(text) catch error { return "{error.line}:{error.column} {error.message}" }
@@ -172,8 +179,7 @@ test "a refusal says where and why" {
   expect refusal("unmeasured: a,") == "1:15 expected a variable's name"
   expect refusal("a <-> b")
     == "1:3 in place of a <-> b, write a <- u -> b, and list u as unmeasured"
-  expect refusal("Visit#1 -> y")
-    == "1:6 expected spaces around a comment's #, or quotes around a name that has a #"
+  expect refusal("Visit#1 -> y") == "1:6 {hash_advice}"
   expect refusal("# note\u{2028}a") == "1:7 expected an ordinary line break"
   expect refusal("heart disease")
     == "1:7 expected -> or <-, or quotes around a name that has spaces or symbols"
@@ -192,6 +198,15 @@ table Line | text: Str {
 test "a refusal counts lines and characters, however the lines end" (lines: List<Line>) {
   text = each("", "\u{feff}") + lines.map(line => line.text).join("") + "é -> ?"
   expect refusal(text) == "{lines.size + 1}:6 expected a variable's name"
+}
+
+test "a text with two mistakes gets one refusal" {
+  expect Diagram.parse("a -> b -> a\nc ->") fails problem
+    and "{problem}" == "line 2, column 5: expected a variable's name"
+  expect Diagram.parse("a -> b -> a; unmeasured: q") fails :cycle(_)
+  expect refusal(`x <- "Age "#1`) == "1:10 {padding_advice}"
+  expect refusal("unmeasured: u; v#") == "1:17 {hash_advice}"
+  expect refusal("unmeasured: u; unmeasured") == "1:16 {keyword_advice}"
 }
 
 table Piece | text: Str {
@@ -269,8 +284,7 @@ test "a # that touches a name is refused where it stands, in any part of a state
   before = each("", "x; ", "x <- ", `"#"->`, "unmeasured:", "unmeasured: u, ", "unmeasured: u; ")
   after = each("", " ", "\n", "; x", " -> y", ", v", ": v", " # note")
   column = before.size + name.cut('#').0.char_count() + 1
-  expect refusal("# Visit#1\n{before}{name}{after}")
-    == "2:{column} expected spaces around a comment's #, or quotes around a name that has a #"
+  expect refusal("# Visit#1\n{before}{name}{after}") == "2:{column} {hash_advice}"
 }
 
 // ---- A slip: a variable by itself straight after a list
@@ -354,8 +368,7 @@ fn drawing_with(place: Str, name: Str) -> Drawing {
 test "unmeasured is never a name without quotes, and always is with them" {
   place = each(places)
   column = place.cut('%').0.size + 1
-  expect refusal(place.replace("%", "unmeasured"))
-    == "1:{column} write a list like unmeasured: a, b, or if this is a variable, put it in quotes"
+  expect refusal(place.replace("%", "unmeasured")) == "1:{column} {keyword_advice}"
   expect parse(place.replace("%", `"unmeasured"`)) == drawing_with(place, "unmeasured")
 }
 
@@ -395,8 +408,6 @@ fn is_any_space(c: Char) -> Bool {
     or c is '\u{2028}' | '\u{2029}' | '\u{202f}' | '\u{205f}' | '\u{3000}' | '\u{feff}'
 }
 
-const padding_advice = "remove the space, which may be invisible, from this end of the name"
-
 test "a quoted name can have any character inside it, and any but a space at its edge" {
   set_time_limit(120s)
   each_char(except: "\"\r\n", c => {
@@ -423,4 +434,27 @@ test "a space at the edge of a quoted name is refused, wherever the name stands"
 test "a name can end with a period, or be much like unmeasured" {
   expect outcome("x <- Weight..kg. -> y; x <- Unmeasured -> y; x <- unmeasured_2 -> y")
     == "adjust for [Unmeasured, Weight..kg., unmeasured_2]"
+}
+
+test "a # that touches no name hides the rest of its line, even if it was meant as a part of one" {
+  expect Diagram.parse("##children -> x\nx <- Visit # 1 -> y\nx -> y").arrows()
+    == [("Visit", "x"), ("x", "y")]
+}
+
+test "a final period makes another variable" {
+  text = "Age -> x -> y; Age -> y."
+  expect Diagram.parse(text).variables() == ["Age", "x", "y", "y."]
+  expect outcome(text) == "adjust for []"
+}
+
+test "a heading with a capital leaves the names under it measured" {
+  text = "x <- u -> y\nUnmeasured\nu"
+  expect Diagram.parse(text).unmeasured().is_empty()
+  expect outcome(text) == "adjust for [u]"
+}
+
+test "two encodings of a name are two variables" {
+  text = "x <- Gr\u{f6}ße; Gro\u{308}ße -> y"
+  expect Diagram.parse(text).variables().size == 4
+  expect outcome(text) == "adjust for []"
 }
