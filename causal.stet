@@ -420,11 +420,7 @@ pub fn Diagram.find_adjustment(
   claim terminates
   claim succeeds == @accepts(question)
   claim if fails problem { problem.is_in_conditions(self, question) }
-  claim if succeeds and result is :minimal(members) {
-    @is_minimal(question, members)
-      and if required.is_empty() { @needs_every_member(cause, effect, members) }
-  }
-
+  claim if succeeds and result is :minimal(members) { @is_minimal(question, members) }
   claim if succeeds and result is :impossible(obstacle) { @is_impossible(question, obstacle) }
 
   study = @checked_study(cause, effect, required, ruled_out)

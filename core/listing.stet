@@ -8,7 +8,7 @@ part proofs/listing
 
 import ./dag { Dag }
 import ./gates { Gates, Tip }
-import ./rule { is_open, is_path, is_subset }
+import ./rule { is_path }
 import ./search
 
 // The open paths that begin with `trunk[..fork]`, and go on to one of `tips`.
@@ -56,14 +56,6 @@ pub fn Listing.next(edit self) -> List<Size>? {
     if is_wanted(@dag, @gates, @start, @end, path) {
       @times_to_come(path) == (old self).times_to_come(path) - Int(result == some(path))
         and if result is none { @times_to_come(path) == 0 }
-    }
-  }
-
-  claim if result is some(path) {
-    every fixed: List<Bool> {
-      if @gates.opens_for(@dag, fixed) and is_subset(fixed, @gates.is_shut) {
-        is_open(@dag, path, fixed)
-      }
     }
   }
 

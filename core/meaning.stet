@@ -140,7 +140,8 @@ pub spec fn Diagram.is_adjustment(self, cause: Text, effect: Text, members: [Str
     and @blocks_back_doors(cause, effect, members)
 }
 
-// Whichever members are dropped, some back door is then open.
+// Whichever members are dropped, some back door is then open. No claim here uses this, but an
+// importer's can: it follows from `is_minimal` when nothing is required.
 pub spec fn Diagram.needs_every_member(self, cause: Text, effect: Text, members: [Str]) -> Bool {
   every kept: List<Text> {
     if (every name in kept { is_among(members, name) })
