@@ -13,9 +13,9 @@ import ./core/alternatives { Alternatives, has_every_node }
 import ./core/cheapest { Cost, max_cost, max_nodes, total_of }
 import ./core/dag { Dag }
 import ./core/gates { Gates, allows_open_back_doors }
-import ./core/listing { Listing, is_wanted }
+import ./core/name_order { is_cycle, is_index, is_named }
 import ./core/notation
-import ./core/order { is_index, is_loop, is_named }
+import ./core/path_listing { PathListing, is_wanted }
 import ./core/rule
 import ./core/search
 
@@ -67,11 +67,11 @@ pub fn Diagram.new(arrows: [(Text, Text)], unmeasured: [Str] = [], variables: [S
 
   // A loop is never let through.
   claim if succeeds {
-    every names: List<Text> { not is_loop(arrows, names) }
+    every names: List<Text> { not is_cycle(arrows, names) }
   }
 
-  names = order.causes_first(arrows, variables) catch found { fail :cycle(found.names) }
-  nodes = order.index_of(names)
+  names = name_order.causes_first(arrows, variables) catch found { fail :cycle(found.names) }
+  nodes = name_order.index_of(names)
 
   numbered = arrows.map(((cause, effect)) => (nodes[cause], nodes[effect]))
   dag = Dag.of(names.size, numbered)
@@ -95,8 +95,8 @@ pub fn Diagram.new(arrows: [(Text, Text)], unmeasured: [Str] = [], variables: [S
     }
   }
 
-  prove every chain: List<Text> { not is_loop(arrows, chain) } by {
-    if is_loop(arrows, chain) { chain_goes_up(diagram, chain, chain.size - 1) }
+  prove every chain: List<Text> { not is_cycle(arrows, chain) } by {
+    if is_cycle(arrows, chain) { chain_goes_up(diagram, chain, chain.size - 1) }
   }
 
   diagram
@@ -236,7 +236,7 @@ pub fn Diagram.independent_of(self, names: [Str], given: [Str] = []) -> List<Tex
 
 // Open paths, shortest first. There can be exponentially many, so each is only found when it's
 // asked for. Use `first_items` or a `for` that stops, unless the diagram is small.
-pub type OpenPaths { diagram: read Diagram, listing: Listing }
+pub type OpenPaths { diagram: read Diagram, listing: PathListing }
   claim @listing.is_of(@diagram.dag)
 
 pub OpenPaths is Iterator {
@@ -313,7 +313,7 @@ pub fn Diagram.open_paths(self, start: Str, end: Str, given: [Str] = []) -> Open
     wants_open_paths(self, gates, start, end, given, fixed, path)
   }
 
-  OpenPaths { diagram: self, listing: Listing(@dag, gates, @node_of(start), @node_of(end)) }
+  OpenPaths { diagram: self, listing: PathListing(@dag, gates, @node_of(start), @node_of(end)) }
 }
 
 // Returns just the open paths that enter `cause` from behind, which bias an estimate of its effect.
@@ -340,7 +340,7 @@ pub fn Diagram.open_back_doors(self, cause: Str, effect: Str, given: [Str] = [])
     wants_back_doors(self, gates, cause, effect, given, fixed, path)
   }
 
-  OpenPaths { diagram: self, listing: Listing(@dag, gates, @node_of(cause), @node_of(effect)) }
+  OpenPaths { diagram: self, listing: PathListing(@dag, gates, @node_of(cause), @node_of(effect)) }
 }
 
 // What's wrong with an adjustment set, if anything. It's the first of these cases that applies.

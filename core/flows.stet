@@ -6,7 +6,8 @@
 // leaves something behind has filled a step on a shortest way, so large capacities don't make for
 // more rounds.
 //
-// The package graph has flows too, but its capacities have 32 bits, and its cuts aren't proved.
+// Stet's `graph` library has flows too, but its capacities have 32 bits, and its cuts aren't
+// proved.
 
 part proofs/flows
 

@@ -46,7 +46,7 @@ pub spec fn Problem.is_in_drawing(
   variables: [Str],
 ) -> Bool {
   match self {
-    :cycle(names) => is_loop(arrows, names)
+    :cycle(names) => is_cycle(arrows, names)
     :unknown_variable(name) => is_among(unmeasured, name) and not is_named(arrows, variables, name)
     else => false
   }

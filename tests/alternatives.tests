@@ -1,3 +1,5 @@
+// Tests `minimal_adjustments`.
+
 import causal { Diagram }
 import random
 import ./support/diagrams { forty_pairs, warmup_study }

@@ -1,3 +1,5 @@
+// Tests `cheapest_adjustment`.
+
 import causal { Cheapest, Diagram, Problem }
 import random
 import ./support/diagrams { forty_pairs, warmup_study }

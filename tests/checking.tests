@@ -1,3 +1,5 @@
+// Tests `check_adjustment`.
+
 import causal { Diagram }
 import random
 import ./support/generators { each_pair, random_model, small_models }

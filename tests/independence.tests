@@ -1,3 +1,5 @@
+// Tests `independence` and `independent_of`.
+
 import causal { Diagram, Problem }
 import random
 import ./support/generators { each_pair, random_model, small_models }

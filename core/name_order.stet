@@ -1,11 +1,12 @@
-// Puts a diagram's names in an order in which every cause comes before its effects.
+// Puts a diagram's names in an order in which every cause comes before its effects. It numbers
+// them as they come, has node_order.stet sort those numbers, and turns the answer back into names.
 
-import ./sorting
+import ./node_order
 
 // Each of these variables causes the next, and the last causes the first.
-pub data Loop { names: List<Text> }
+pub data Cycle { names: List<Text> }
 
-pub spec fn is_loop(arrows: [(Text, Text)], names: [Text]) -> Bool {
+pub spec fn is_cycle(arrows: [(Text, Text)], names: [Text]) -> Bool {
   names.size >= 1
     and arrows.has((names[names.size - 1], names[0]))
     and every at in 1..names.size { arrows.has((names[at - 1], names[at])) }
@@ -38,7 +39,7 @@ pub fn index_of(names: [Text]) -> Map<Text, Size> {
 }
 
 // Returns each name once, with every cause before its effects.
-pub fn causes_first(arrows: [(Text, Text)], variables: [Str]) -> List<Text> fails Loop {
+pub fn causes_first(arrows: [(Text, Text)], variables: [Str]) -> List<Text> fails Cycle {
   claim if succeeds { result.all_distinct(name => name) }
   claim if succeeds {
     every name: Text { result.has(name) == is_named(arrows, variables, name) }
@@ -48,13 +49,13 @@ pub fn causes_first(arrows: [(Text, Text)], variables: [Str]) -> List<Text> fail
     every arrow in arrows { comes_before(result, arrow.0, arrow.1) }
   }
 
-  claim if fails Loop { names } { is_loop(arrows, names) }
+  claim if fails Cycle { names } { is_cycle(arrows, names) }
 
   names = all_names(arrows, variables)
   positions = index_of(names)
   numbered = arrows.map(((cause, effect)) => (positions[cause], positions[effect]))
-  order = sorting.parents_first(names.size, numbered) catch cycle {
-    fail Loop { names: cycle.nodes.map(at => names[at]) }
+  order = node_order.parents_first(names.size, numbered) catch cycle {
+    fail Cycle { names: cycle.nodes.map(at => names[at]) }
   }
 
   order.map(at => names[at])

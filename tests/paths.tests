@@ -1,3 +1,5 @@
+// Tests `open_paths` and `open_back_doors`.
+
 import causal { Diagram, OpenPath }
 import random
 import ./support/generators { each_pair, random_model, small_models }

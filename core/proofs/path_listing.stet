@@ -1,17 +1,17 @@
-part of listing
+part of path_listing
 
-pub spec fn Listing.has_terms(self, dag: Dag, gates: Gates, start: Int, end: Int) -> Bool {
+pub spec fn PathListing.has_terms(self, dag: Dag, gates: Gates, start: Int, end: Int) -> Bool {
   @dag == dag and @gates == gates and @start == start and @end == end
 }
 
 // The listing is of this graph, and no path will come twice.
-pub spec fn Listing.is_of(self, dag: Dag) -> Bool {
+pub spec fn PathListing.is_of(self, dag: Dag) -> Bool {
   @dag == dag and every path: List<Size> {
     if is_wanted(@dag, @gates, @start, @end, path) { @times_to_come(path) <= 1 }
   }
 }
 
-pub spec fn Listing.will_list(self, path: [Size]) -> Bool {
+pub spec fn PathListing.will_list(self, path: [Size]) -> Bool {
   is_wanted(@dag, @gates, @start, @end, path) and @times_to_come(path) > 0
 }
 
@@ -65,12 +65,12 @@ spec fn is_way_on(dag: Dag, gates: Gates, tip: Tip, end: Int, rest: [Size]) -> B
   is_path(dag, rest) and gates.allows(rest) and tip.can_begin(rest) and rest[rest.size - 1] == end
 }
 
-spec fn Listing.times_queued(self, path: [Size]) -> Int {
+spec fn PathListing.times_queued(self, path: [Size]) -> Int {
   @queue.items().count(queued => queued.branch.has(path))
 }
 
 // How many more times a wanted path will be listed, which is once for each branch that has it.
-pub spec fn Listing.times_to_come(self, path: [Size]) -> Int {
+pub spec fn PathListing.times_to_come(self, path: [Size]) -> Int {
   claim result >= 0
 
   @times_queued(path)

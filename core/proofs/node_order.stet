@@ -1,4 +1,4 @@
-part of sorting
+part of node_order
 
 spec fn is_closed(parents: [List<Size>]) -> Bool {
   every nodes in parents {

@@ -4,7 +4,7 @@
 // been listed, its other paths are divided again, by where they first leave that one. So each path
 // costs about a search for each of its nodes, however many paths or dead ends there are.
 
-part proofs/listing
+part proofs/path_listing
 
 import ./dag { Dag }
 import ./gates { Gates, Tip }
@@ -16,7 +16,7 @@ type Branch { trunk: Frozen<List<Size>>, fork: Size, tips: List<Tip> }
 
 type Queued { branch: Branch, shortest_size: Size }
 
-pub type Listing {
+pub type PathListing {
   dag: read Dag,
   gates: Gates,
   start: Size,
@@ -34,7 +34,7 @@ pub type Listing {
       and branch.has(path)
   }
 
-pub fn Listing.new(dag: Dag, take gates: Gates, start: Size, end: Size) -> Listing {
+pub fn PathListing.new(dag: Dag, take gates: Gates, start: Size, end: Size) -> PathListing {
   require start < dag.size(), end < dag.size()
   proved require gates.suits(dag)
   claim result.has_terms(dag, old gates, start, end)
@@ -42,12 +42,12 @@ pub fn Listing.new(dag: Dag, take gates: Gates, start: Size, end: Size) -> Listi
     if is_wanted(dag, old gates, start, end, path) { result.times_to_come(path) == 1 }
   }
 
-  var listing = Listing { dag, gates, start, end }
+  var listing = PathListing { dag, gates, start, end }
   listing.enqueue(Branch { trunk: Frozen.of(List<Size>()), fork: 0, tips: [Tip { node: start }] })
   listing
 }
 
-pub fn Listing.next(edit self) -> List<Size>? {
+pub fn PathListing.next(edit self) -> List<Size>? {
   claim @has_terms(old @dag, old @gates, old @start, old @end)
   claim if result is some(path) { is_wanted(@dag, @gates, @start, @end, path) }
 
@@ -66,7 +66,7 @@ pub fn Listing.next(edit self) -> List<Size>? {
   path
 }
 
-fn Listing.divide(edit self, branch: Branch, listed: Frozen<List<Size>>) {
+fn PathListing.divide(edit self, branch: Branch, listed: Frozen<List<Size>>) {
   proved require branch.is_allowed(@dag, @gates, @start), branch.has(listed)
   proved require is_wanted(@dag, @gates, @start, @end, listed)
   claim @has_terms(old @dag, old @gates, old @start, old @end) and @latest == old @latest
@@ -112,7 +112,7 @@ fn Listing.divide(edit self, branch: Branch, listed: Frozen<List<Size>>) {
 
 // The path is found again when its turn comes. To keep one for each branch would take memory that's
 // quadratic in a path's length.
-fn Listing.enqueue(edit self, take branch: Branch) {
+fn PathListing.enqueue(edit self, take branch: Branch) {
   proved require branch.is_allowed(@dag, @gates, @start)
   claim @has_terms(old @dag, old @gates, old @start, old @end) and @latest == old @latest
   claim every path: List<Size> {
@@ -125,7 +125,7 @@ fn Listing.enqueue(edit self, take branch: Branch) {
   @queue.push(Queued { branch, shortest_size: path.size }, is_shorter)
 }
 
-fn Listing.shortest(self, branch: Branch) -> List<Size>? {
+fn PathListing.shortest(self, branch: Branch) -> List<Size>? {
   proved require branch.is_allowed(@dag, @gates, @start)
   claim if result is some(path) {
     is_wanted(@dag, @gates, @start, @end, path) and branch.has(path)

@@ -1,8 +1,8 @@
 // Sorts nodes so that parents come before their children, by a depth-first search.
 //
-// The package graph does this too, but it can panic, and its cycles aren't proved to be real.
+// Stet's `graph` library does this too, but it can panic, and its cycles aren't proved to be real.
 
-part proofs/sorting
+part proofs/node_order
 
 // Each of these nodes is a parent of the next, and the last is a parent of the first.
 pub data Cycle { nodes: List<Size> }
