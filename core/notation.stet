@@ -4,6 +4,9 @@
 //     Exercise <- Age -> "Heart disease"
 //     Exercise -> Weight; Eye_color
 //     unmeasured: Age, Weight
+//
+// The grammar comes first. After it, each of the slips that README.md lists has one function that
+// refuses it. A text gets just one refusal, so the order in which those are called matters.
 
 import scan { ParseError, Scanner }
 import unicode
@@ -19,6 +22,16 @@ const blank = ascii_set(" \t")
 const quote_or_line_end = ascii_set("\"\n")
 const byte_order_mark = "\u{feff}"
 const keyword = "unmeasured"
+const missing_name = "expected a variable's name"
+
+// Returns a name as a diagram's text would have it. No text can hold a name that has a quote, so
+// that's doubled, which keeps it from looking like the name's end.
+pub fn write_name(name: Str) -> Text {
+  if not name.is_empty() and name != keyword and name.chars.all(is_name_char) { return name }
+  "\"{name.replace("\"", "\"\"")}\""
+}
+
+// ---- The grammar
 
 pub fn parse(text: Str) -> Drawing fails ParseError {
   // A scanner only counts LF when it says which line an error is on.
@@ -27,7 +40,9 @@ pub fn parse(text: Str) -> Drawing fails ParseError {
   while not scanner.is_at_end() {
     decreases scanner.remaining()
 
-    if eat(edit scanner, "#") {
+    scanner.skip_while(blank)
+    refuse_touching_hash(scanner)
+    if scanner.eat("#") {
       skip_comment(edit scanner)
     } else if is_at_statement_end(scanner) {
       _ = scanner.next()
@@ -57,17 +72,9 @@ fn read_chain(edit scanner: Scanner, edit drawing: Drawing, follows_list: Bool) 
   claim if succeeds { scanner.remaining() < old scanner.remaining() }
 
   start = scanner.offset()
-  var name = read_name(edit scanner)
+  var name = read_name(edit scanner, begins_statement: true)
   drawing.variables.push(name)
-  if name == keyword and scanner.rest.starts_with(":") {
-    fail scanner.error_at(start, "to begin a list, write unmeasured: without quotes")
-  }
-
-  // If this was meant as more of the list, it would stay measured.
-  if follows_list and is_at_statement_end(scanner) {
-    advice = "write unmeasured: before this variable, or if it's measured, move it to the top"
-    fail scanner.error_at(start, advice)
-  }
+  if follows_list { refuse_lone_variable(scanner, start) }
 
   while not is_at_statement_end(scanner) {
     // Other tools write a hidden common cause this way.
@@ -87,11 +94,13 @@ fn read_chain(edit scanner: Scanner, edit drawing: Drawing, follows_list: Bool) 
 }
 
 // Consumes `unmeasured:` if it comes next.
-fn eat_list_start(edit scanner: Scanner) -> Bool fails ParseError {
+fn eat_list_start(edit scanner: Scanner) -> Bool {
   claim scanner.remaining() <= old scanner.remaining()
 
   var ahead = scanner
-  if not (ahead.eat(keyword) and eat(edit ahead, ":")) { return false }
+  if not ahead.eat(keyword) { return false }
+  ahead.skip_while(blank)
+  if not ahead.eat(":") { return false }
   scanner = ahead
   true
 }
@@ -101,41 +110,109 @@ fn read_unmeasured(edit scanner: Scanner, edit drawing: Drawing) fails ParseErro
   claim if succeeds { scanner.remaining() < old scanner.remaining() }
 
   drawing.unmeasured.push(read_name(edit scanner))
-  while eat(edit scanner, ",") { drawing.unmeasured.push(read_name(edit scanner)) }
+  while scanner.eat(",") { drawing.unmeasured.push(read_name(edit scanner)) }
   if not is_at_statement_end(scanner) { fail scanner.error("expected a comma") }
 }
 
 // Reads a name, and the blanks on either side of it.
-fn read_name(edit scanner: Scanner) -> Text fails ParseError {
+fn read_name(edit scanner: Scanner, begins_statement: Bool = false) -> Text fails ParseError {
   claim scanner.remaining() <= old scanner.remaining()
   claim if succeeds { scanner.remaining() < old scanner.remaining() }
 
-  is_quoted = eat(edit scanner, "\"")
+  scanner.skip_while(blank)
+  refuse_touching_hash(scanner)
+
   start = scanner.offset()
-  name = if is_quoted {
-    scanner.eat_until_one_of(quote_or_line_end)
-  } else {
-    scanner.eat_chars_while(is_name_char)
+  is_quoted = scanner.eat("\"")
+  name = if is_quoted { read_quoted_name(edit scanner) } else { read_bare_name(edit scanner) }
+
+  scanner.skip_while(blank)
+  refuse_touching_hash(scanner)
+  if name == keyword {
+    refuse_misplaced_keyword(scanner, start, is_quoted, begins_statement)
   }
 
-  if name.is_empty() { fail scanner.error("expected a variable's name") }
-  if is_quoted and not scanner.eat("\"") { fail scanner.error("expected a closing quote") }
+  name
+}
 
-  // With a space that was pasted along with it, a name would be a second variable.
-  if is_quoted and find_padding(name) is some(at) {
-    advice = "remove the space, which may be invisible, from this end of the name"
-    fail scanner.error_at(start + at, advice)
+// Reads from just after the opening quote, to just after the closing one.
+fn read_quoted_name(edit scanner: Scanner) -> Text fails ParseError {
+  claim scanner.remaining() <= old scanner.remaining()
+
+  start = scanner.offset()
+  name = scanner.eat_until_one_of(quote_or_line_end)
+  if name.is_empty() { fail scanner.error(missing_name) }
+  if not scanner.eat("\"") { fail scanner.error("expected a closing quote") }
+  refuse_padding(scanner, start, name)
+  name
+}
+
+fn read_bare_name(edit scanner: Scanner) -> Text fails ParseError {
+  claim scanner.remaining() <= old scanner.remaining()
+  claim if succeeds { scanner.remaining() < old scanner.remaining() }
+
+  name = scanner.eat_chars_while(is_name_char)
+  if name.is_empty() { fail scanner.error(missing_name) }
+  name
+}
+
+// Symbols need quotes, so that a mistyped arrow can't pass as part of a name.
+fn is_name_char(c: Char) -> Bool {
+  if c is '_' | '.' { return true }
+  unicode.is_printable(c)
+    and not (c.is_space() or unicode.is_punctuation_or_symbol(c) or unicode.is_default_ignorable(c))
+}
+
+fn is_at_statement_end(scanner: Scanner) -> Bool {
+  next = scanner.peek_byte() else return true
+  next is '\n' | ';' | '#'
+}
+
+// ---- The slips that are refused
+
+// Fails if a `#` comes next and touches a name. To read it as a comment would lose a part of the
+// name, and the rest of the line, without a word.
+fn refuse_touching_hash(scanner: Scanner) fails ParseError {
+  var after = scanner.rest.strip_prefix("#") else return
+  var before = scanner.text_since(0)
+  if [before.next_back(), after.next_char()].any(side => side is some(c) and is_name_char(c)) {
+    fail scanner.error("expected spaces around a comment's #, or quotes around a name that has a #")
   }
+}
 
-  skip_blanks(edit scanner)
+// Fails if the name that was just read, from `start`, is the whole of its statement. Straight after
+// a list it may have been meant as more of that list, and it would stay measured.
+fn refuse_lone_variable(scanner: Scanner, start: Size) fails ParseError {
+  if is_at_statement_end(scanner) {
+    advice = "write unmeasured: before this variable, or if it's measured, move it to the top"
+    fail scanner.error_at(start, advice)
+  }
+}
 
-  // If this was meant as a heading, the names under it would stay measured.
-  if not is_quoted and name == keyword {
+// The word `unmeasured` was just read as a name, from `start`. That fails unless it's in quotes and
+// isn't trying to begin a list. If it was meant as a heading, the names under it would stay
+// measured.
+fn refuse_misplaced_keyword(scanner: Scanner, start: Size, is_quoted: Bool, begins_statement: Bool)
+    fails ParseError {
+  if not is_quoted {
     advice = "write a list like unmeasured: a, b, or if this is a variable, put it in quotes"
     fail scanner.error_at(start, advice)
   }
 
-  name
+  if begins_statement and scanner.rest.starts_with(":") {
+    fail scanner.error_at(start, "to begin a list, write unmeasured: without quotes")
+  }
+}
+
+// Fails if a quoted name, which begins at `start`, has a space at either end. With a space that was
+// pasted along with it, a name would be a second variable.
+fn refuse_padding(scanner: Scanner, start: Size, name: Str) fails ParseError {
+  proved require start + name.size <= scanner.offset()
+
+  if find_padding(name) is some(at) {
+    advice = "remove the space, which may be invisible, from this end of the name"
+    fail scanner.error_at(start + at, advice)
+  }
 }
 
 // Returns the offset of any spaces that begin a name, or else of any that end it.
@@ -146,44 +223,3 @@ fn find_padding(name: Str) -> Size? {
 }
 
 fn is_padding(c: Char) -> Bool { c.is_space() or c is '\u{200b}' | '\u{feff}' }
-
-// Returns a name as a diagram's text would have it. No text can hold a name that has a quote, so
-// that's doubled, which keeps it from looking like the name's end.
-pub fn write_name(name: Str) -> Text {
-  if not name.is_empty() and name != keyword and name.chars.all(is_name_char) { return name }
-  "\"{name.replace("\"", "\"\"")}\""
-}
-
-// Symbols need quotes, so that a mistyped arrow can't pass as part of a name.
-fn is_name_char(c: Char) -> Bool {
-  if c is '_' | '.' { return true }
-  unicode.is_printable(c)
-    and not (c.is_space() or unicode.is_punctuation_or_symbol(c) or unicode.is_default_ignorable(c))
-}
-
-// Skips any blanks, and then `token` if it comes next. It never goes on to another line.
-fn eat(edit scanner: Scanner, token: Str) -> Bool fails ParseError {
-  claim scanner.remaining() <= old scanner.remaining()
-  claim if succeeds and result { scanner.remaining() <= old scanner.remaining() - token.size }
-
-  skip_blanks(edit scanner)
-  scanner.eat(token)
-}
-
-// Moves to the next token, and fails if that's a `#` that touches a name. To read it as a comment
-// would lose a part of the name, and the rest of the line, without a word.
-fn skip_blanks(edit scanner: Scanner) fails ParseError {
-  claim scanner.remaining() <= old scanner.remaining()
-
-  scanner.skip_while(blank)
-  var after = scanner.rest.strip_prefix("#") else return
-  var before = scanner.text_since(0)
-  if [before.next_back(), after.next_char()].any(side => side is some(c) and is_name_char(c)) {
-    fail scanner.error("expected spaces around a comment's #, or quotes around a name that has a #")
-  }
-}
-
-fn is_at_statement_end(scanner: Scanner) -> Bool {
-  next = scanner.peek_byte() else return true
-  next is '\n' | ';' | '#'
-}
