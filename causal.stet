@@ -6,7 +6,7 @@ pub module
 // Each call claims that it terminates. `must terminate` would have `stet add` warn of a guard.
 must not panic
 
-part core/meaning, core/proofs/meaning, core/proofs/choosing
+part core/meaning, core/numbering, core/proofs/meaning, core/proofs/numbering
 
 import ./core/adjustment { Study }
 import ./core/alternatives { Alternatives, has_every_node }
@@ -72,21 +72,8 @@ pub fn Diagram.new(arrows: [(Text, Text)], unmeasured: [Str] = [], variables: [S
 
   names = name_order.causes_first(arrows, variables) catch found { fail :cycle(found.names) }
   nodes = name_order.index_of(names)
-
-  numbered = arrows.map(((cause, effect)) => (nodes[cause], nodes[effect]))
-  dag = Dag.of(names.size, numbered)
-
-  // A misspelled name can't be let through, or the variable that was meant would count as measured.
-  var is_measured = List.filled(names.size, true)
-  for done, name in unmeasured {
-    // Only the names so far have been marked.
-    invariant every node in 0..names.size {
-      is_measured[node] == not is_among(unmeasured[..done], names[node])
-    }
-
-    node = nodes.get(name) else fail :unknown_variable(name)
-    is_measured[node] = false
-  }
+  dag = Dag.of(names.size, arrows.map(((cause, effect)) => (nodes[cause], nodes[effect])))
+  is_measured = measured_nodes(names, nodes, unmeasured)
 
   diagram = Diagram { dag, names, nodes, is_measured }
   prove every cause: Text {
@@ -375,7 +362,7 @@ pub fn Diagram.check_adjustment(self, cause: Str, effect: Str, members: [Str]) -
   }
 
   @check_roles([[cause], [effect], members])
-  study = @study(cause, effect)
+  study = @study_of(cause, effect)
   set = @set_of(members)
   proof same_adjustment(self, cause, effect, members, study, set)
   prove every name in members {
@@ -423,7 +410,8 @@ pub fn Diagram.find_adjustment(
   claim if succeeds and result is :minimal(members) { @is_minimal(question, members) }
   claim if succeeds and result is :impossible(obstacle) { @is_impossible(question, obstacle) }
 
-  study = @checked_study(cause, effect, required, ruled_out)
+  @check_conditions(cause, effect, required, ruled_out)
+  study = @study_of(cause, effect, required, ruled_out)
   match adjustment.find_minimal(@dag, study) {
     :found(set) => {
       members = @names_in(set)
@@ -519,7 +507,8 @@ pub fn Diagram.minimal_adjustments(
     every members: List<Text> { result.will_list(members) == @is_minimal(question, members) }
   }
 
-  study = @checked_study(cause, effect, required, ruled_out)
+  @check_conditions(cause, effect, required, ruled_out)
+  study = @study_of(cause, effect, required, ruled_out)
   prove every members: List<Text> {
     if every name in members { @has_variable(name) } {
       @is_minimal(question, members) == adjustment.is_minimal(@dag, study, @marked(members))
@@ -529,12 +518,6 @@ pub fn Diagram.minimal_adjustments(
   }
 
   Adjustments { diagram: self, listing: adjustment.list_minimal(@dag, study, @nodes_by_name()) }
-}
-
-fn Diagram.nodes_by_name(self) -> List<Size> {
-  claim has_every_node(@dag, result)
-
-  @names.sorted().map(name => @nodes[name])
 }
 
 pub type Cheapest =
@@ -580,7 +563,8 @@ pub fn Diagram.cheapest_adjustment(
 
   claim if succeeds and result is :impossible(obstacle) { @is_impossible(question, obstacle) }
 
-  study = @checked_study(cause, effect, required, ruled_out)
+  @check_conditions(cause, effect, required, ruled_out)
+  study = @study_of(cause, effect, required, ruled_out)
   by_node = @costs_by_node(costs)
   match adjustment.find_cheapest(@dag, study, by_node) {
     :found(set) => {
@@ -613,164 +597,4 @@ pub fn Diagram.cheapest_adjustment(
       :impossible(obstacle)
     }
   }
-}
-
-fn Diagram.costs_by_node(self, costs: [(Text, Int)]) -> List<Cost> fails Problem {
-  claim succeeds == @accepts_costs(costs)
-  claim if fails problem { problem.is_in_costs(self, costs) }
-  claim if succeeds { @prices(result, costs) }
-
-  var given: List<Cost?> = List.filled(@names.size, none)
-  for done, (name, amount) in costs {
-    invariant every i in 0..done {
-      @nodes.get(costs[i].0) is some(node) and given[node] is some(cost) and cost == costs[i].1
-    }
-
-    invariant every node in 0..given.size {
-      given[node] is none or any i in 0..done { costs[i].0 == @names[node] }
-    }
-
-    node = @node_of(name)
-    cost = Cost.of(amount) else fail :cost_out_of_range(name)
-    if given[node] is some(earlier) and earlier != cost { fail :two_costs(name) }
-    given[node] = cost
-  }
-
-  given.map(cost => cost else 1)
-}
-
-// Fails if a question's names or conditions have to be refused.
-fn Diagram.checked_study(self, cause: Str, effect: Str, required: [Str], ruled_out: [Str]) -> Study
-    fails Problem {
-  spec question = Question { cause, effect, required, ruled_out }
-
-  claim succeeds == @accepts(question)
-  claim if fails problem { problem.is_in_conditions(self, question) }
-  claim if succeeds { @asks(result, question) and result.is_fair(@dag) }
-
-  @check_roles([[cause], [effect], required, ruled_out])
-  proof conditions_are_apart(self, question)
-  study = @study(cause, effect, required, ruled_out)
-  proof same_affected(self, cause, effect, study)
-  if required.is_empty() { return study }
-
-  is_affected = @dag.descendants(study.cause)
-  for done, name in required {
-    invariant every each in required[..done] { not @leads_to(cause, each) }
-
-    if is_affected[@node_of(name)] { fail :required_affected(name) }
-  }
-
-  for done, name in required {
-    invariant every each in required[..done] { @measures(each) }
-
-    if not @is_measured[@node_of(name)] { fail :required_unmeasured(name) }
-  }
-
-  study
-}
-
-fn Diagram.study(
-  self,
-  cause: Str,
-  effect: Str,
-  required: [Str] = [],
-  ruled_out: [Str] = [],
-) -> Study fails Problem {
-  proved require cause != effect
-  claim succeeds
-    == (@has_variable(cause)
-      and @has_variable(effect)
-      and (every name in required { @has_variable(name) })
-      and every name in ruled_out { @has_variable(name) })
-  claim if succeeds {
-    @studies(result, cause, effect)
-      and @marks(result.is_required, required)
-      and @marks(result.is_ruled_out, ruled_out)
-  }
-
-  Study {
-    cause: @node_of(cause),
-    effect: @node_of(effect),
-    is_measured: @is_measured,
-    is_required: @set_of(required),
-    is_ruled_out: @set_of(ruled_out),
-  }
-}
-
-// Fails if two of a question's lists share a name. One list may repeat a name.
-fn Diagram.check_roles(self, roles: [[Str]]) fails Problem {
-  claim succeeds == @can_answer(roles)
-  claim if fails problem { problem.is_in_question(self, roles) }
-
-  var taken = Set<Size>()
-  for at, names in roles {
-    invariant every node in 0..@names.size {
-      taken.has(node) == any earlier in 0..at { is_among(roles[earlier], @names[node]) }
-    }
-
-    for done, name in names {
-      invariant every each in names[..done] {
-        @nodes.get(each) is some(node) and not taken.has(node)
-      }
-
-      if taken.has(@node_of(name)) { fail :two_roles(name) }
-    }
-
-    for done, name in names {
-      invariant every node in 0..@names.size {
-        taken.has(node)
-          == (is_among(names[..done], @names[node])
-            or any earlier in 0..at { is_among(roles[earlier], @names[node]) })
-      }
-
-      taken.add(@node_of(name))
-    }
-  }
-}
-
-fn Diagram.node_of(self, name: Str) -> Size fails Problem {
-  @nodes.get(name) else fail :unknown_variable(name)
-}
-
-fn Diagram.set_of(self, names: [Str]) -> List<Bool> fails Problem {
-  claim succeeds == every name in names { @has_variable(name) }
-  claim if succeeds { @marks(result, names) }
-
-  var set = List.filled(@dag.size(), false)
-  for name in names { set[@node_of(name)] = true }
-  set
-}
-
-fn Diagram.named_path(self, path: [Size]) -> OpenPath {
-  proved require rule.is_path(@dag, path)
-  claim @spells(result.variables, path) and @agrees_with(result)
-
-  OpenPath {
-    variables: path.map(node => @names[node]),
-    directions: List.filled_by(path.size - 1, at => if path[at] < path[at + 1] {
-      Direction.forward
-    } else {
-      Direction.backward
-    }),
-  }
-}
-
-fn Diagram.names_in(self, set: [Bool]) -> List<Text> {
-  require set.size == @dag.size()
-  claim @marks(set, result)
-  claim every name: Text {
-    result.has(name) == (@nodes.get(name) is some(node) and set[node])
-  }
-
-  var names = List<Text>()
-  for node, name in @names {
-    invariant every each: Text {
-      names.has(each) == (@nodes.get(each) is some(at) and at < node and set[at])
-    }
-
-    if set[node] { names.push(name) }
-  }
-
-  names.sorted()
 }

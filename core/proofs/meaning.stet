@@ -174,16 +174,16 @@ spec fn Diagram.studies(self, study: Study, cause: Text, effect: Text) -> Bool {
     and study.is_measured == @is_measured
 }
 
-proof fn same_affected(diagram: Diagram, cause: Text, effect: Text, study: Study) {
-  require diagram.studies(study, cause, effect)
+proof fn same_affected(diagram: Diagram, cause: Text, source: Size) {
+  require diagram.nodes.get(cause) == source
   claim every node, name in diagram.names {
-    diagram.leads_to(cause, name) == diagram.dag.leads(study.cause, node)
+    diagram.leads_to(cause, name) == diagram.dag.leads(source, node)
   }
 
   prove every node in 0..diagram.names.size {
-    diagram.leads_to(cause, diagram.names[node]) == diagram.dag.leads(study.cause, node)
+    diagram.leads_to(cause, diagram.names[node]) == diagram.dag.leads(source, node)
   } by {
-    same_descendants(diagram, study.cause, node)
+    same_descendants(diagram, source, node)
   }
 }
 
@@ -249,7 +249,7 @@ proof fn same_adjustment(
   claim diagram.is_adjustment(cause, effect, members)
     == adjustment.is_valid(diagram.dag, study, set)
 
-  same_affected(diagram, cause, effect, study)
+  same_affected(diagram, cause, study.cause)
   same_blocking(diagram, cause, effect, members, study, set)
 }
 

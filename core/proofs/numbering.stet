@@ -1,4 +1,4 @@
-// Why conditions and costs mean the same by name as by number.
+// Why a question's conditions and costs, and its answer, mean the same by name as by number.
 
 part of causal
 
