@@ -418,11 +418,7 @@ pub fn Diagram.find_adjustment(
       proof same_minimal(self, question, study, members, set)
       :minimal(members)
     }
-    :impossible(tried, nodes) => {
-      obstacle = Obstacle { given: @names_in(tried), path: @named_path(nodes) }
-      proof same_obstacle(self, question, study, obstacle, tried, nodes)
-      :impossible(obstacle)
-    }
+    :impossible(tried, nodes) => :impossible(@named_obstacle(tried, nodes))
   }
 }
 
@@ -544,21 +540,7 @@ pub fn Diagram.cheapest_adjustment(
   }
 
   claim if succeeds and result is :found(members, total) {
-    @is_minimal(question, members) and total == @total_cost(costs, members)
-  }
-
-  // No set that works costs less, and the effect is independent of the rest of any alternative
-  // that's as cheap. If nothing costs 0, that goes for every set that works and is as cheap.
-  claim if succeeds and result is :found(members, total) {
-    every other: List<Text> {
-      if @works(question, other) {
-        total <= @total_cost(costs, other)
-          and if total == @total_cost(costs, other)
-              and (@is_minimal(question, other) or every entry in costs { entry.1 != 0 }) {
-                @is_nearer(question, members, other)
-              }
-      }
-    }
+    @is_cheapest(question, costs, members) and total == @total_cost(costs, members)
   }
 
   claim if succeeds and result is :impossible(obstacle) { @is_impossible(question, obstacle) }
@@ -569,32 +551,9 @@ pub fn Diagram.cheapest_adjustment(
   match adjustment.find_cheapest(@dag, study, by_node) {
     :found(set) => {
       members = @names_in(set)
-      proof same_minimal(self, question, study, members, set)
-      proof same_total(self, costs, by_node, members, set, @names.size)
-      prove every other: List<Text> {
-        if @works(question, other) {
-          total_of(by_node, set) <= @total_cost(costs, other)
-            and if total_of(by_node, set) == @total_cost(costs, other)
-                and (@is_minimal(question, other) or every entry in costs { entry.1 != 0 }) {
-                  @is_nearer(question, members, other)
-                }
-        }
-      } by {
-        same_total(self, costs, by_node, other, @marked(other), @names.size)
-        same_minimal(self, question, study, other, @marked(other))
-        if total_of(by_node, set) == @total_cost(costs, other)
-            and (@is_minimal(question, other) or every entry in costs { entry.1 != 0 }) {
-          prove adjustment.is_minimal(@dag, study, @marked(other))
-          same_nearness(self, question, study, members, set, other, @marked(other))
-        }
-      }
-
+      proof same_cheapest(self, question, study, costs, by_node, members, set)
       :found(members, cheapest.add_up(by_node, set))
     }
-    :impossible(tried, nodes) => {
-      obstacle = Obstacle { given: @names_in(tried), path: @named_path(nodes) }
-      proof same_obstacle(self, question, study, obstacle, tried, nodes)
-      :impossible(obstacle)
-    }
+    :impossible(tried, nodes) => :impossible(@named_obstacle(tried, nodes))
   }
 }

@@ -1,13 +1,15 @@
 // Sets of nodes to adjust for, by the back-door criterion.
 
+part proofs/adjustment
+
 import ./alternatives { Alternatives, has_every_node }
-import ./cheapest { Cost, is_choice, max_nodes, part_costs_less, total_of }
+import ./cheapest { Cost, beats, is_choice, max_nodes, part_costs_less, total_of }
 import ./cuts { Scope, minimal_is_relevant, wider_blocks }
 import ./dag { Dag }
 import ./gates { Gates, Tip }
 import ./rule {
-  are_disjoint, blocks_back_doors, has_no_spare_member, is_in, is_nearer, is_open_back_door,
-  is_path, is_subset,
+  are_disjoint, blocks_back_doors, has_no_spare_member, is_in, is_open_back_door, is_path,
+  is_subset,
 }
 import ./search
 
@@ -136,23 +138,13 @@ pub fn find_minimal(dag: Dag, study: Study) -> Finding {
   :found(cuts.shrink(dag, scope, candidates))
 }
 
-// Whether `set` costs no more than `other`, and is nearer the effect if `other` is minimal and
-// costs the same. Only a member that costs 0 can keep a set that's as cheap from being minimal.
-pub spec fn is_preferred(
-  dag: Dag,
-  study: Study,
-  costs: [Cost],
-  set: [Bool],
-  other: [Bool],
-) -> Bool {
-  total_of(costs, set) <= total_of(costs, other)
-    and if total_of(costs, set) == total_of(costs, other) {
-      if is_minimal(dag, study, other) {
-        is_nearer(dag, study.cause, study.effect, set, other)
-      } else {
-        any node in 0..costs.size { costs[node] == 0 }
-      }
+// Whether a set is minimal, and beats every set that works.
+pub spec fn is_cheapest(dag: Dag, study: Study, costs: [Cost], set: [Bool]) -> Bool {
+  is_minimal(dag, study, set) and every other: List<Bool> {
+    if works(dag, study, other) {
+      beats(dag, study.cause, study.effect, study.is_required, costs, set, other)
     }
+  }
 }
 
 // Returns the cheapest set that works, if any does. It's minimal, and wins ties with other minimal
@@ -160,50 +152,14 @@ pub spec fn is_preferred(
 pub fn find_cheapest(dag: Dag, study: Study, costs: [Cost]) -> Finding {
   proved require study.is_fair(dag), costs.size == dag.size(), costs.size <= max_nodes
   claim match result {
-    :found(set) => is_minimal(dag, study, set) and every other: List<Bool> {
-      if works(dag, study, other) { is_preferred(dag, study, costs, set, other) }
-    }
+    :found(set) => is_cheapest(dag, study, costs, set)
     :impossible(tried, path) => is_obstacle(dag, study, tried, path)
   }
 
   (scope, candidates) = narrow_down(dag, study)
   if open_back_door(dag, study, candidates) is some(path) { return :impossible(candidates, path) }
   set = cheapest.within(dag, scope, candidates, costs)
-
-  // A set that has other nodes than the candidates works without them, and then costs no more.
-  prove every other: List<Bool> {
-    if works(dag, study, other) { total_of(costs, set) <= total_of(costs, other) }
-  } by {
-    part = range_list(0, dag.size()).map(node => other[node] and candidates[node])
-    wider_blocks(dag, scope, other, part)
-    part_costs_less(costs, part, other, costs.size)
-    prove is_choice(dag, scope, candidates, part)
-  }
-
-  prove every other: List<Bool> {
-    if works(dag, study, other) { is_preferred(dag, study, costs, set, other) }
-  } by {
-    if is_minimal(dag, study, other) {
-      minimal_is_relevant(dag, scope, other)
-      prove is_choice(dag, scope, candidates, other)
-    } else if total_of(costs, set) == total_of(costs, other)
-        and every node in 0..costs.size { costs[node] > 0 } {
-      prove every smaller: List<Bool> {
-        every dropped in 0..other.size {
-          if is_subset(study.is_required, smaller)
-              and is_subset(smaller, other)
-              and other[dropped]
-              and not smaller[dropped] {
-            not blocks_back_doors(dag, study.cause, study.effect, smaller)
-          }
-        }
-      } by {
-        part_costs_less(costs, smaller, other, costs.size)
-        prove not works(dag, study, smaller)
-      }
-    }
-  }
-
+  proof candidates_are_enough(dag, study, scope, candidates, costs, set)
   :found(set)
 }
 

@@ -10,7 +10,7 @@ part proofs/cheapest
 import ./cuts { Scope, blocking_separates, nearer_than_minimal, separating_blocks }
 import ./dag { Dag }
 import ./flows { Pipe, capacity_into, is_as_narrow, is_limited, unlimited }
-import ./rule { blocks_back_doors, is_in, is_nearer, is_subset }
+import ./rule { blocks_back_doors, has_no_spare_member, is_in, is_nearer, is_subset }
 
 // No Map holds more names than this, so no total reaches `unlimited`.
 pub const max_nodes = 1 << 32
@@ -30,13 +30,22 @@ pub spec fn is_choice(dag: Dag, scope: Scope, allowed: [Bool], set: [Bool]) -> B
     and blocks_back_doors(dag, scope.cause, scope.effect, set)
 }
 
-// Whether `set` costs no more than `other`, and is nearer the effect if `other` is minimal and
-// costs the same.
-pub spec fn beats(dag: Dag, scope: Scope, costs: [Cost], set: [Bool], other: [Bool]) -> Bool {
+// Whether `set` costs no more than `other`, and is nearer the effect if `other` costs the same and
+// has no spare member.
+pub spec fn beats(
+  dag: Dag,
+  cause: Int,
+  effect: Int,
+  required: [Bool],
+  costs: [Cost],
+  set: [Bool],
+  other: [Bool],
+) -> Bool {
   total_of(costs, set) <= total_of(costs, other)
-    and if total_of(costs, set) == total_of(costs, other) and scope.is_minimal(dag, other) {
-      is_nearer(dag, scope.cause, scope.effect, set, other)
-    }
+    and if total_of(costs, set) == total_of(costs, other)
+        and has_no_spare_member(dag, cause, effect, required, other) {
+          is_nearer(dag, cause, effect, set, other)
+        }
 }
 
 pub fn add_up(costs: [Cost], set: [Bool]) -> Int {
@@ -60,7 +69,9 @@ pub fn within(dag: Dag, scope: Scope, allowed: [Bool], costs: [Cost]) -> List<Bo
   proved require costs.size == dag.size(), costs.size <= max_nodes
   claim is_choice(dag, scope, allowed, result) and scope.is_minimal(dag, result)
   claim every other: List<Bool> {
-    if is_choice(dag, scope, allowed, other) { beats(dag, scope, costs, result, other) }
+    if is_choice(dag, scope, allowed, other) {
+      beats(dag, scope.cause, scope.effect, scope.is_required, costs, result, other)
+    }
   }
 
   size = dag.size()
@@ -74,7 +85,9 @@ pub fn within(dag: Dag, scope: Scope, allowed: [Bool], costs: [Cost]) -> List<Bo
   // A pipe of no width can be cut where no back door needs it, so the cut may have spare members.
   set = cuts.shrink(dag, scope, cut)
   prove every other: List<Bool> {
-    if is_choice(dag, scope, allowed, other) { beats(dag, scope, costs, set, other) }
+    if is_choice(dag, scope, allowed, other) {
+      beats(dag, scope.cause, scope.effect, scope.is_required, costs, set, other)
+    }
   } by {
     narrowest_is_cheapest(layout, side, cut, set, other)
   }

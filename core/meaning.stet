@@ -209,6 +209,30 @@ pub spec fn Diagram.is_nearer(self, question: Question, members: [Str], other: [
   }
 }
 
+// Whether a set that works would take part in a tie for the cheapest. An alternative does. If
+// nothing costs 0 then every set does, since one that has a spare member can't be as cheap.
+pub spec fn Diagram.can_tie(self, question: Question, costs: [(Text, Int)], set: [Str]) -> Bool {
+  @is_minimal(question, set) or every entry in costs { entry.1 != 0 }
+}
+
+// The set is minimal, no set that works costs less, and it wins any tie by being nearer the effect.
+pub spec fn Diagram.is_cheapest(
+  self,
+  question: Question,
+  costs: [(Text, Int)],
+  members: [Str],
+) -> Bool {
+  total = @total_cost(costs, members)
+  @is_minimal(question, members) and every other: List<Text> {
+    if @works(question, other) {
+      total <= @total_cost(costs, other)
+        and if total == @total_cost(costs, other) and @can_tie(question, costs, other) {
+          @is_nearer(question, members, other)
+        }
+    }
+  }
+}
+
 // ---- Which questions are answered. A question has a list of names for each of its roles.
 
 // Every name is in the diagram, and none has two roles.

@@ -199,3 +199,21 @@ fn Diagram.named_path(self, path: [Size]) -> OpenPath {
     }),
   }
 }
+
+// Takes a search's report that no set works: the set that it tried, and a path that's left open.
+fn Diagram.named_obstacle(self, tried: [Bool], path: [Size]) -> Obstacle {
+  proved require tried.size == @dag.size(), rule.is_path(@dag, path)
+  claim every question: Question {
+    every study: Study {
+      if @asks(study, question)
+          and study.is_fair(@dag)
+          and adjustment.is_obstacle(@dag, study, tried, path) {
+        @is_impossible(question, result)
+      }
+    }
+  } by {
+    same_obstacle(self, question, study, result, tried, path)
+  }
+
+  Obstacle { given: @names_in(tried), path: @named_path(path) }
+}

@@ -211,12 +211,14 @@ proof fn narrowest_is_cheapest(
   require layout.is_sound(), layout.is_narrowest(side, cut), is_subset(set, cut)
   require is_choice(dag, scope, layout.allowed, set), is_choice(dag, scope, layout.allowed, other)
 
-  claim beats(dag, scope, costs, set, other)
+  claim beats(dag, scope.cause, scope.effect, scope.is_required, costs, set, other)
 
   part_costs_less(costs, set, cut, costs.size)
   blocking_separates(dag, scope, other)
   prove every sides: List<Bool> {
-    if scope.separates(dag, other, sides) { beats(dag, scope, costs, set, other) }
+    if scope.separates(dag, other, sides) {
+      beats(dag, scope.cause, scope.effect, scope.is_required, costs, set, other)
+    }
   } by {
     set_gives_cut(layout, other, sides)
     cut_gives_set(layout, side, cut)

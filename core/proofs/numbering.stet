@@ -202,3 +202,46 @@ proof fn same_nearness(
     same_reach(diagram, [question.effect], given, starts, fixed, node)
   }
 }
+
+proof fn same_cheapest(
+  diagram: Diagram,
+  question: Question,
+  study: Study,
+  costs: [(Text, Int)],
+  by_node: [Cost],
+  members: [Str],
+  set: [Bool],
+) {
+  spec total = total_of(by_node, set)
+
+  require diagram.asks(study, question), diagram.prices(by_node, costs), diagram.marks(set, members)
+  require diagram.accepts_costs(costs), adjustment.is_cheapest(diagram.dag, study, by_node, set)
+
+  claim diagram.is_cheapest(question, costs, members)
+  claim diagram.total_cost(costs, members) == total
+
+  same_minimal(diagram, question, study, members, set)
+  same_total(diagram, costs, by_node, members, set, set.size)
+  prove every other: List<Text> {
+    if diagram.works(question, other) {
+      total <= diagram.total_cost(costs, other)
+        and if total == diagram.total_cost(costs, other)
+            and diagram.can_tie(question, costs, other) {
+              diagram.is_nearer(question, members, other)
+            }
+    }
+  } by {
+    other_set = diagram.marked(other)
+    same_working(diagram, question, study, other, other_set)
+    same_total(diagram, costs, by_node, other, other_set, set.size)
+    same_minimal(diagram, question, study, other, other_set)
+    if total == diagram.total_cost(costs, other) and diagram.can_tie(question, costs, other) {
+      if not diagram.is_minimal(question, other) {
+        adjustment.as_cheap_is_minimal(diagram.dag, study, by_node, set, other_set)
+      }
+
+      prove adjustment.is_minimal(diagram.dag, study, other_set)
+      same_nearness(diagram, question, study, members, set, other, other_set)
+    }
+  }
+}
