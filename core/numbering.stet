@@ -117,7 +117,6 @@ fn Diagram.study_of(
   proved require @accepts(question)
   claim succeeds and @asks(result, question) and result.is_fair(@dag)
 
-  proof conditions_are_apart(self, question)
   study = Study {
     cause: @node_of(cause),
     effect: @node_of(effect),

@@ -34,6 +34,7 @@ proof fn candidates_are_enough(
     part_costs_less(costs, part, other, costs.size)
     prove is_choice(dag, scope, candidates, part)
     if is_minimal(dag, study, other) {
+      // Each member of a minimal set is relevant, and so is a candidate.
       minimal_is_relevant(dag, scope, other)
       prove is_choice(dag, scope, candidates, other)
     }
@@ -65,6 +66,8 @@ pub proof fn as_cheap_is_minimal(
     }
   } by {
     part_costs_less(costs, smaller, other, costs.size)
+
+    // The smaller set costs less than the cheapest, so it can't work.
     prove not works(dag, study, smaller)
   }
 }

@@ -293,7 +293,6 @@ proof fn none_is_narrower(
 
   claim is_as_narrow(pipes, source, found, side)
 
-  prove flow.balances(pipes, source, found) and flow.balances(pipes, source, side)
   holds_only(flow.held, found, sink)
   holds_at_least(flow.held, side, sink)
   capacity_limits(pipes, flow.carried, found, pipes.size)

@@ -220,7 +220,6 @@ proof fn same_cheapest(
   claim diagram.is_cheapest(question, costs, members)
   claim diagram.total_cost(costs, members) == total
 
-  same_minimal(diagram, question, study, members, set)
   same_total(diagram, costs, by_node, members, set, set.size)
   prove every other: List<Text> {
     if diagram.works(question, other) {
@@ -240,7 +239,6 @@ proof fn same_cheapest(
         adjustment.as_cheap_is_minimal(diagram.dag, study, by_node, set, other_set)
       }
 
-      prove adjustment.is_minimal(diagram.dag, study, other_set)
       same_nearness(diagram, question, study, members, set, other, other_set)
     }
   }
