@@ -25,8 +25,6 @@ None.
 ## Other rules
 **Diagrams and their text**
 - An arrow that's drawn twice counts once, and so does a name that's repeated in one list.
-- A name that's listed as unmeasured has to appear elsewhere in the diagram, so that a misspelling
-  can't leave the real variable measured.
 - If the arrows form several loops, the refusal shows one of them, which may not be the shortest.
 - A line ends with LF, CR or CR LF. Unicode's other line breaks, such as U+2028, are refused outside
   quotes, even in a comment.
@@ -51,8 +49,8 @@ None.
 - Lists of names come back sorted by their bytes.
 - A path or a loop prints as it would be written in a diagram, with quotes around a name that needs
   them. A double quote inside a name is printed twice.
-- An adjustment is for the total effect of one cause on one effect. A proposed set is turned down for
-  any member that the cause affects, even one that would do no harm, such as `side` in `side <- x -> y`.
+- A proposed set is turned down even for an affected member that would do no harm, such as `side` in
+  `side <- x -> y`.
 - Among minimal sets, the suggestion leans toward variables that are nearer the effect.
 - With 1,000 variables and 3,000 arrows, the cheapest set and the first ten alternatives each have to
   take under two seconds.

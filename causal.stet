@@ -249,7 +249,8 @@ pub OpenPaths is Iterator {
   }
 }
 
-// Returns the shortest `count` paths, or all of them if there are fewer.
+// Returns the shortest `count` paths, or all of them if there are fewer. Only `next` moves the
+// listing on, so a second call returns the same ones.
 pub fn OpenPaths.first_items(take self, count: Size) -> List<OpenPath> {
   claim terminates
   claim result.size <= count and result.all_distinct(path => path.variables)
@@ -453,7 +454,8 @@ pub Adjustments is Iterator {
   }
 }
 
-// Returns the first `count` sets, or all of them if there are fewer.
+// Returns the first `count` sets, or all of them if there are fewer. Only `next` moves the listing
+// on, so a second call returns the same ones.
 pub fn Adjustments.first_items(take self, count: Size) -> List<List<Text>> {
   claim terminates
   claim result.size <= count
