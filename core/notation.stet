@@ -41,8 +41,9 @@ pub fn parse(text: Str) -> Drawing fails ParseError {
     decreases scanner.remaining()
 
     scanner.skip_while(blank)
-    refuse_touching_hash(scanner)
-    if scanner.eat("#") {
+    if scanner.rest.starts_with("#") {
+      refuse_touching_hash(scanner)
+      _ = scanner.eat("#")
       skip_comment(edit scanner)
     } else if is_at_statement_end(scanner) {
       _ = scanner.next()
